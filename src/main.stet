@@ -1,0 +1,47 @@
+// The command line, the files and the exit codes. No other module uses a port.
+import cli
+import io
+import system
+import ./readings
+
+// Finds where a home's heating and cooling begin, and whether a change saved energy.
+data Options {
+  file: cli.FileOrDash,  // hourly CSV with the columns time, kwh, and temp_c or temp_f
+}
+
+Options is cli.Cli { file as "FILE" }
+
+// Each case holds the message for the user.
+type Failure = bad_data(Text) | read_failed(Text) | write_failed(Text)
+
+fn read_hours(file: cli.FileOrDash) -> readings.Readings {
+  bytes = io.reader_or_stdin(file.path()).read_all() catch e { fail Failure.read_failed("{e}") }
+  text = bytes.utf8() else fail Failure.bad_data("the input isn't UTF-8")
+  readings.parse(text) catch e {
+    fail Failure.bad_data("line {e.line}: {e.problem.message()}")
+  }
+}
+
+fn run(options: Options) {
+  input = read_hours(options.file)
+  io.with_stdout(add => add("{input.hours.size.with_noun("hour", "hours")}\n")) catch e {
+    fail Failure.write_failed("the report is incomplete: {e}")
+  }
+}
+
+fn report_error(exit_code: u8, message: Str) -> u8 {
+  io.report(exit_code, "signature: {system.unquoted_line(message)}")
+}
+
+fn main() -> u8 {
+  options = cli.read<Options>("signature") catch e { return cli.report(e) }
+  run(options) catch failure {
+    return match failure {
+      :bad_data(message) => report_error(1, message)
+      :read_failed(message) => report_error(2, message)
+      :write_failed(message) => report_error(3, message)
+    }
+  }
+
+  0
+}
