@@ -2,14 +2,22 @@
 import cli
 import io
 import system
+import time
+import ./days
 import ./readings
+import ./report
+import ./study { Rules, Study }
 
 // Finds where a home's heating and cooling begin, and whether a change saved energy.
 data Options {
   file: cli.FileOrDash,  // hourly CSV with the columns time, kwh, and temp_c or temp_f
+  change: time.Date,  // the first day of the new control method
+  max_missing: days.MissingHours = 2,  // exclude a day that lacks more hours than this
 }
 
-Options is cli.Cli { file as "FILE" }
+Options is cli.Cli {
+  file as "FILE", change as "--change DATE", max_missing as "--max-missing HOURS"
+}
 
 // Each case holds the message for the user.
 type Failure = bad_data(Text) | read_failed(Text) | write_failed(Text)
@@ -22,9 +30,16 @@ fn read_hours(file: cli.FileOrDash) -> readings.Readings {
   }
 }
 
-fn run(options: Options) {
+fn read_study(options: Options) -> Study {
   input = read_hours(options.file)
-  io.with_stdout(add => add("{input.hours.size.with_noun("hour", "hours")}\n")) catch e {
+  Study(input, Rules { change: options.change, max_missing: options.max_missing }) catch period {
+    fail Failure.bad_data("there's no complete day {period.name} the change on {options.change}")
+  }
+}
+
+fn run(options: Options) {
+  findings = read_study(options)
+  io.with_stdout(add => add(report.text(findings))) catch e {
     fail Failure.write_failed("the report is incomplete: {e}")
   }
 }

@@ -5,7 +5,7 @@ import ./units { Scale }
 
 // These ranges are far wider than any home or weather. They catch markers such as -999.
 const max_kwh = 1_000_000
-type Millionths = Decimal(6)
+pub type Millionths = Decimal(6)
 pub type Kwh = Millionths where 0 <= it <= max_kwh
 pub type Degrees = Millionths where -148 <= it <= 158
 

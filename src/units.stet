@@ -4,3 +4,6 @@ pub table Scale | column: Str | symbol: Str | lowest: Int | highest: Int {
   celsius       | "temp_c"    | "°C"        | -100        | 70
   fahrenheit    | "temp_f"    | "°F"        | -148        | 158
 }
+
+// A day's mean, or a bend. Tenths are exact, so "colder than the bend" has no rounding in it.
+pub type Temperature = Decimal(1)

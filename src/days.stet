@@ -1,0 +1,87 @@
+// Forms days from hours, and divides them at the change.
+import time
+import ./readings { Reading }
+import ./units { Temperature }
+
+// A day needs at least one hour to have a mean.
+pub type MissingHours = Int where 0 <= it <= 23
+
+pub data Day { date: time.Date, temperature: Temperature, kwh: F64 }
+
+// The complete days from `first` to `last`, in order.
+pub data Period { first: time.Date, last: time.Date, days: List<Day> }
+
+// This includes the dates that have no rows at all.
+pub fn Period.excluded_days(self) -> Int { time.days_between(@first, @last) + 1 - @days.size }
+
+fn has_measurement(readings: [Reading], hour: Int) -> Bool {
+  readings.any(reading => reading.hour == hour and reading.measurement is not none)
+}
+
+spec fn hours_unmeasured(readings: [Reading], until: Int) -> Int {
+  range_list(0, until).count(hour => {
+    every reading in readings { reading.hour != hour or reading.measurement is none }
+  })
+}
+
+// This counts hours on the clock, so the repeated hour in autumn can't hide a missing one.
+fn missing_hours(readings: [Reading]) -> Int {
+  claim result == hours_unmeasured(readings, 24)
+
+  var missing = 0
+  for hour in 0..24 {
+    invariant missing == hours_unmeasured(readings, hour)
+
+    if not has_measurement(readings, hour) { missing += 1 }
+  }
+
+  missing
+}
+
+// A missing hour is taken to be like the day's others, so the energy is 24 times their mean.
+fn mean_day(date: time.Date, readings: [Reading]) -> Day {
+  measured = readings.filter_map(reading => reading.measurement)
+  degrees = measured.sum(hour => hour.degrees.units)
+  temperature = Temperature.from_ratio(degrees, measured.size * 1_000_000, :half_even)
+    else panic("a complete day has a measurement")
+  kwh = F64(measured.sum(hour => hour.kwh.units)) * 24.0 / F64(measured.size * 1_000_000)
+  Day { date, temperature, kwh }
+}
+
+// Returns the day that one date's readings make, unless too many of its hours are missing.
+fn complete_day(date: time.Date, readings: [Reading], max_missing: MissingHours) -> Day? {
+  claim (result is none) == (hours_unmeasured(readings, 24) > max_missing)
+
+  if missing_hours(readings) > max_missing { return none }
+  mean_day(date, readings)
+}
+
+fn complete_days(hours: [Reading], max_missing: MissingHours) -> List<Day> {
+  by_date = hours.group_by(reading => reading.date)
+  days = by_date.filter_map((date, readings) => complete_day(date, readings, max_missing))
+  days.sorted_by(day => day.date)
+}
+
+pub type EmptyPeriod = before | after
+
+// Returns the periods before and after the change, whose own day belongs to the second.
+pub fn split(hours: [Reading], change: time.Date, max_missing: MissingHours) -> (Period, Period) {
+  claim if succeeds {
+    every day in result.0.days { day.date < change }
+  }
+
+  claim if succeeds {
+    every day in result.1.days { day.date >= change }
+  }
+
+  days = complete_days(hours, max_missing)
+  before = days.filter(day => day.date < change)
+  after = days.filter(day => day.date >= change)
+  if before.is_empty() { fail EmptyPeriod.before }
+  if after.is_empty() { fail EmptyPeriod.after }
+
+  first = hours.min_by(reading => reading.date)?.date else panic("a day has readings")
+  last = hours.max_by(reading => reading.date)?.date else panic("a day has readings")
+  eve = change.plus_days(-1) else panic("there's a day before the change")
+  (Period { first, last: eve, days: before }, Period { first: change, last, days: after })
+}

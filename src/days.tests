@@ -1,0 +1,69 @@
+import ./readings { Measurement }
+
+fn january(day: time.Day) -> time.Date { time.Date { year: 2026, month: 1, day } }
+
+// Each hour uses 1.5 kWh, and its temperature is the hour's number.
+fn measured_hours(day: time.Day, count: Int) -> List<Reading> {
+  List.filled_by(count, hour => Reading {
+    date: january(day),
+    hour,
+    measurement: Measurement { kwh: 1.5, degrees: readings.Degrees.units(hour * 1_000_000) },
+  })
+}
+
+test "a whole day has its total energy and its mean temperature" {
+  expect complete_days(measured_hours(5, 24), 0)
+    == [Day { date: january(5), temperature: 11.5, kwh: 36.0 }]
+}
+
+test "missing hours don't pass for a saving" {
+  expect complete_days(measured_hours(5, 22), 2)
+    == [Day { date: january(5), temperature: 10.5, kwh: 36.0 }]
+}
+
+test "one missing hour too many excludes the day" {
+  max_missing = each(0, 2, 23)
+  expect complete_days(measured_hours(5, 24 - max_missing), max_missing).size == 1
+  expect complete_days(measured_hours(5, 23 - max_missing), max_missing).is_empty()
+}
+
+test "a repeated clock hour neither fills a gap nor adds energy" {
+  expect complete_days(measured_hours(5, 23) + measured_hours(5, 1), 0).is_empty()
+  expect complete_days(measured_hours(5, 24) + measured_hours(5, 1), 0)[0].kwh == 36.0
+}
+
+test "each period needs a complete day" {
+  hours = measured_hours(4, 3) + measured_hours(5, 24) + measured_hours(6, 3)
+  expect split(hours, january(5), 2) fails :before
+  expect split(hours, january(6), 2) fails :after
+  expect split([], january(6), 2) fails :before
+}
+
+// One date's hours: some are measured, some more are blank, and the rest have no rows.
+data Log { measured: HourCount, blank: HourCount }
+type HourCount = Int where 0 <= it <= 24
+
+test "every date is either used or counted as excluded, in any order of rows" (
+  logs: [Log; 5],
+  max_missing: MissingHours,
+) {
+  // The 1st and the 7th are whole, and the logs are of the days between.
+  var hours = measured_hours(1, 24) + measured_hours(7, 24)
+  var used: List<time.Date> = [january(1)]
+  for index, log in logs {
+    hours += measured_hours(index + 2, log.measured)
+    for hour in log.measured..min(log.measured + log.blank, 24) {
+      hours.push(Reading { date: january(index + 2), hour, measurement: none })
+    }
+
+    if 24 - log.measured <= max_missing { used.push(january(index + 2)) }
+  }
+
+  used.push(january(7))
+
+  (before, after) = split(hours.reversed(), january(4), max_missing)
+  expect before.days.map(day => day.date) == used.filter(date => date.day <= 3)
+  expect after.days.map(day => day.date) == used.filter(date => date.day >= 4)
+  expect before.excluded_days() == 3 - used.count(date => date.day <= 3)
+  expect after.excluded_days() == 4 - used.count(date => date.day >= 4)
+}
