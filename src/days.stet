@@ -1,12 +1,22 @@
 // Forms days from hours, and divides them at the change.
 import time
 import ./readings { Reading }
-import ./units { Temperature }
+import ./units { Span, Temperature }
 
 // A day needs at least one hour to have a mean.
 pub type MissingHours = Int where 0 <= it <= 23
 
 pub data Day { date: time.Date, temperature: Temperature, kwh: F64 }
+
+pub fn temperature_span(days: [Day]) -> Span {
+  temperatures = days.map(day => day.temperature)
+  Span {
+    low: temperatures.min() else panic("a period has a day"),
+    high: temperatures.max() else panic("a period has a day"),
+  }
+}
+
+pub fn mean_kwh(days: [Day]) -> F64 { days.sum(day => day.kwh) / F64(days.size) }
 
 // The complete days from `first` to `last`, in order.
 pub data Period { first: time.Date, last: time.Date, days: List<Day> }

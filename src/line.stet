@@ -1,0 +1,53 @@
+// A line of daily energy against temperature: a base load, plus a ramp for heating, for cooling, or
+// for both.
+import ./days { Day }
+import ./units { Temperature, as_float }
+
+// `parameters` is how many numbers are fitted, which is what makes a shape more or less simple.
+// A sloped line has one ramp, which starts at the edge of the data and so isn't a bend. In a
+// changeover, both ramps start at the same temperature.
+pub table Shape       | parameters: Int | description: Str {
+  flat                | 1               | "flat"
+  sloped              | 2               | "sloped, with no bend"
+  heating             | 3               | "one bend, for heating"
+  cooling             | 3               | "one bend, for cooling"
+  changeover          | 4               | "one bend, from heating to cooling"
+  heating_and_cooling | 5               | "two bends, for heating and cooling"
+}
+
+// `slope` is the extra kWh a day for each degree beyond `start`.
+pub data Ramp { start: Temperature, slope: F64 }
+
+pub data Line { shape: Shape, base: F64, heating: Ramp? = none, cooling: Ramp? = none }
+
+pub fn degrees_below(start: Temperature, temperature: Temperature) -> F64 {
+  as_float(max(start - temperature, 0))
+}
+
+pub fn degrees_above(start: Temperature, temperature: Temperature) -> F64 {
+  as_float(max(temperature - start, 0))
+}
+
+pub fn Line.kwh_at(self, temperature: Temperature) -> F64 {
+  var kwh = @base
+  if @heating is some(ramp) { kwh += ramp.slope * degrees_below(ramp.start, temperature) }
+  if @cooling is some(ramp) { kwh += ramp.slope * degrees_above(ramp.start, temperature) }
+  kwh
+}
+
+pub fn Line.residual(self, day: Day) -> F64 { day.kwh - @kwh_at(day.temperature) }
+
+pub fn Line.squared_error(self, days: [Day]) -> F64 { days.sum(day => @residual(day).powi(2)) }
+
+test "a line is level between its ramps, and rises beyond each" {
+  line = Line {
+    shape: :heating_and_cooling,
+    base: 10.0,
+    heating: Ramp { start: 15.0, slope: 2.0 },
+    cooling: Ramp { start: 22.0, slope: 3.0 },
+  }
+
+  expect line.kwh_at(-5.0) == 50.0
+  expect line.kwh_at(each(15.0, 18.0, 22.0)) == 10.0
+  expect line.kwh_at(24.5) == 17.5
+}
