@@ -42,3 +42,23 @@ pub fn Home.noisy_days(self, weather: [Temperature], edit rng: random.Rng) -> Li
 pub fn is_near(actual: F64, expected: F64, within: F64 = 1e-6) -> Bool {
   (actual - expected).abs() <= within
 }
+
+// Writes each day as 24 equal hours.
+pub fn hourly_csv(days: [Day], column: Str = "temp_c") -> Text {
+  var text = "time,kwh,{column}\n"
+  for day in days {
+    for hour in 0..24 {
+      text.add("{day.date}T{hour.zero_pad(2)}:00,{day.kwh / 24.0},{day.temperature}\n")
+    }
+  }
+
+  text
+}
+
+// The change is on 2025-03-02. It cuts the heating by a quarter, and the weather is 4 °C milder.
+pub fn retrofit_days() -> List<Day> {
+  var days = Home { heating: 2.0, cooling: 3.0 }.exact_days(spread(-0.5, 29.0, 60))
+    + Home { heating: 1.5, cooling: 3.0 }.exact_days(spread(3.5, 33.0, 60))
+  for index in 0..days.size { days[index].date = nth_date(index) }
+  days
+}

@@ -20,6 +20,27 @@ pub data Ramp { start: Temperature, slope: F64 }
 
 pub data Line { shape: Shape, base: F64, heating: Ramp? = none, cooling: Ramp? = none }
 
+pub table BendKind | label: Str {
+  heating          | "heating starts below"
+  cooling          | "cooling starts above"
+  changeover       | "heating turns to cooling at"
+}
+
+pub data Bend { kind: BendKind, temperature: Temperature }
+
+// Returns the bends from the coldest.
+pub fn Line.bends(self) -> List<Bend> {
+  var bends = List<Bend>()
+  if @shape is :sloped { return bends }
+  if @heating is some(ramp) {
+    if @shape is :changeover { return [Bend { kind: :changeover, temperature: ramp.start }] }
+    bends.push(Bend { kind: :heating, temperature: ramp.start })
+  }
+
+  if @cooling is some(ramp) { bends.push(Bend { kind: :cooling, temperature: ramp.start }) }
+  bends
+}
+
 pub fn degrees_below(start: Temperature, temperature: Temperature) -> F64 {
   as_float(max(start - temperature, 0))
 }

@@ -4,6 +4,7 @@ import io
 import system
 import time
 import ./days
+import ./fit
 import ./readings
 import ./report
 import ./study { Rules, Study }
@@ -13,6 +14,7 @@ data Options {
   file: cli.FileOrDash,  // hourly CSV with the columns time, kwh, and temp_c or temp_f
   change: time.Date,  // the first day of the new control method
   max_missing: days.MissingHours = 2,  // exclude a day that lacks more hours than this
+  min_days: fit.MinDays = 10,  // the days that a bend needs on each side
 }
 
 Options is cli.Cli {
@@ -32,7 +34,13 @@ fn read_hours(file: cli.FileOrDash) -> readings.Readings {
 
 fn read_study(options: Options) -> Study {
   input = read_hours(options.file)
-  Study(input, Rules { change: options.change, max_missing: options.max_missing }) catch period {
+  rules = Rules {
+    change: options.change,
+    max_missing: options.max_missing,
+    min_days: options.min_days,
+  }
+
+  Study(input, rules) catch period {
     fail Failure.bad_data("there's no complete day {period.name} the change on {options.change}")
   }
 }

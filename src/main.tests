@@ -1,5 +1,6 @@
 // These tests run the real main on a simulated machine.
 import server/scenarios { CommandResult, run_command }
+import ./homes
 
 // Four days at 5 °C. The second lacks 3 hours, and the third has no rows.
 fn short_log() -> Text {
@@ -12,7 +13,46 @@ fn short_log() -> Text {
 }
 
 fn with_tool(scene: fn()) {
-  scenarios.run(main, autostart: false, files: [("short.csv", short_log().bytes)], scene)
+  (short, home) = (short_log(), homes.hourly_csv(homes.retrofit_days()))
+  files = [("short.csv", short.bytes), ("home.csv", home.bytes)]
+  scenarios.run(main, autostart: false, files: files, scene)
+}
+
+const home_report = """
+  Before: 2025-01-01 to 2025-03-01, 60 days at -0.5 to 29.0 °C
+    shape: two bends, for heating and cooling
+    heating starts below 15.0 °C
+    cooling starts above 22.0 °C
+    base load: 10.0 kWh a day
+    2.00 kWh a day more for each °C colder
+    3.00 kWh a day more for each °C warmer
+    a typical day is 0.0 kWh off the line
+
+  After: 2025-03-02 to 2025-04-30, 60 days at 3.5 to 33.0 °C
+    shape: two bends, for heating and cooling
+    heating starts below 15.0 °C
+    cooling starts above 22.0 °C
+    base load: 10.0 kWh a day
+    1.50 kWh a day more for each °C colder
+    3.00 kWh a day more for each °C warmer
+    a typical day is 0.0 kWh off the line
+
+  No day was excluded: none has more than 2 hours missing.
+
+  """
+
+test "the report describes both periods" with scenarios {
+  with_tool(() => {
+    expect run_command("home.csv --change 2025-03-02") == CommandResult { stdout: home_report }
+  })
+}
+
+test "a refused bend is named in a note" with scenarios {
+  with_tool(() => {
+    expect run_command("home.csv --change 2025-03-02 --min-days 15").stdout.contains(
+      "Before: a line that bends at 15.0 °C and 22.0 °C was refused, as it lacks 15 days on each side"
+    )
+  })
 }
 
 test "excluded days are counted in a note" with scenarios {

@@ -1,25 +1,73 @@
 // The study in words.
-import ./days { Period }
-import ./study { Study }
+import ./days { temperature_span }
+import ./line { Bend, Line, Ramp }
+import ./study { Signature, Study }
+import ./units { Scale }
 
 pub fn day_count(count: Int) -> Text { count.with_noun("day", "days") }
 
+// A tiny negative number would otherwise print as -0.0.
+pub fn tenths(number: F64) -> Text {
+  if number.abs() < 0.05 { "0.0" } else { number.to_fixed(1) }
+}
+
+pub fn bend_label(bend: Bend, scale: Scale) -> Text {
+  "{bend.kind.label} {scale.show(bend.temperature)}"
+}
+
 pub fn exclusion_note(study: Study) -> Text {
-  (before, after) = (study.before.excluded_days(), study.after.excluded_days())
+  (before, after) = (study.before.period.excluded_days(), study.after.period.excluded_days())
   reason = "more than {study.rules.max_missing.with_noun("hour", "hours")} missing"
   if before + after == 0 { return "No day was excluded: none has {reason}." }
   "Excluded {day_count(before + after)} with {reason}: {before} before and {after} after."
 }
 
-fn period_lines(name: Str, period: Period) -> List<Text> {
-  ["{name}: {period.first} to {period.last}, {day_count(period.days.size)} used"]
+fn refusal_note(name: Str, signature: Signature, study: Study) -> Text? {
+  bends = (try signature.fit.refused).bends()
+  places = bends.map(bend => study.scale.show(bend.temperature)).join(" and ")
+  need = "{day_count(study.rules.min_days)} on each side of a bend"
+  "{name}: a line that bends at {places} was refused, as it lacks {need}."
+}
+
+pub fn notes(study: Study) -> List<Text> {
+  var lines: List<Text> = [exclusion_note(study)]
+  if refusal_note("Before", study.before, study) is some(note) { lines.push(note) }
+  if refusal_note("After", study.after, study) is some(note) { lines.push(note) }
+  lines
+}
+
+fn slope_text(ramp: Ramp, direction: Str, scale: Scale) -> Text {
+  "{ramp.slope.to_fixed(2)} kWh a day more for each {scale.symbol} {direction}"
+}
+
+fn line_facts(line: Line, scale: Scale) -> List<Text> {
+  var facts: List<Text> = ["shape: {line.shape.description}"]
+  for bend in line.bends() { facts.push(bend_label(bend, scale)) }
+
+  // A sloped line never levels off, so it doesn't show a base load.
+  if line.shape is not :sloped { facts.push("base load: {tenths(line.base)} kWh a day") }
+  if line.heating is some(ramp) { facts.push(slope_text(ramp, "colder", scale)) }
+  if line.cooling is some(ramp) { facts.push(slope_text(ramp, "warmer", scale)) }
+  facts
+}
+
+fn section(heading: Str, facts: [Text]) -> Text {
+  heading + facts.map(fact => "\n  {fact}").join("")
+}
+
+fn period_section(name: Str, signature: Signature, scale: Scale) -> Text {
+  (period, line) = (signature.period, signature.fit.line)
+  seen = "{day_count(period.days.size)} at {temperature_span(period.days).show(scale)}"
+  error = (line.squared_error(period.days) / F64(period.days.size)).sqrt()
+  facts = line_facts(line, scale) + ["a typical day is {tenths(error)} kWh off the line"]
+  section("{name}: {period.first} to {period.last}, {seen}", facts)
 }
 
 pub fn text(study: Study) -> Text {
   paragraphs = [
-    period_lines("Before", study.before).join("\n"),
-    period_lines("After", study.after).join("\n"),
-    exclusion_note(study),
+    period_section("Before", study.before, study.scale),
+    period_section("After", study.after, study.scale),
+    notes(study).join("\n"),
   ]
   paragraphs.join("\n\n") + "\n"
 }

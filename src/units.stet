@@ -10,10 +10,16 @@ pub type Temperature = Decimal(1)
 
 pub fn as_float(temperature: Temperature) -> F64 { F64(temperature.units) / 10.0 }
 
+pub fn Scale.show(self, temperature: Temperature) -> Text { "{temperature} {@symbol}" }
+
 // From `low` to `high`, including both.
 pub data Span { low: Temperature, high: Temperature }
 
 // Returns every temperature in the span, from the coldest.
 pub fn Span.steps(self) -> List<Temperature> {
   List.filled_by(@high.units - @low.units + 1, step => Temperature.units(@low.units + step))
+}
+
+pub fn Span.show(self, scale: Scale) -> Text {
+  if @low == @high { scale.show(@low) } else { "{@low} to {scale.show(@high)}" }
 }

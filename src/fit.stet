@@ -1,0 +1,97 @@
+// Chooses a period's line: the simplest adequate one, of those whose bends the days support.
+import ./days { Day, mean_kwh }
+import ./least_squares
+import ./line { Line }
+import ./units { Temperature }
+
+// Two days always lie on a line, so it takes a third to say anything.
+pub type MinDays = Int where it >= 3
+
+// A line with nearly as many parameters as there are days would fit any of them.
+const days_per_parameter = 3
+
+// A difference of 6 in the Bayesian information criterion is, by convention, strong evidence.
+const strong_evidence = 6.0
+
+// `refused` is the line that would have been chosen, if its bends had had enough days.
+pub data Fit { line: Line, refused: Line? }
+
+spec fn every_bend_has_days(line: Line, days: [Day], min_days: Int) -> Bool {
+  every bend in line.bends() {
+    days.count(day => day.temperature < bend.temperature) >= min_days
+      and days.count(day => day.temperature > bend.temperature) >= min_days
+  }
+}
+
+// A day that's exactly at the bend is on neither side.
+fn has_days_on_both_sides(bend: Temperature, days: [Day], min_days: MinDays) -> Bool {
+  days.count(day => day.temperature < bend) >= min_days
+    and days.count(day => day.temperature > bend) >= min_days
+}
+
+fn has_days_around_bends(line: Line, days: [Day], min_days: MinDays) -> Bool {
+  claim result == every_bend_has_days(line, days, min_days)
+
+  line.bends().all(bend => has_days_on_both_sides(bend.temperature, days, min_days))
+}
+
+// With no days between two bends, the base load could be anything, and the bends would move with
+// it.
+fn has_days_between_bends(line: Line, days: [Day], min_days: MinDays) -> Bool {
+  [cold, hot] = line.bends() else return true
+  days.count(day => cold.temperature < day.temperature < hot.temperature) >= min_days
+}
+
+// A bend is first placed where it fits best, and only then asked for its days. Searching just where
+// there are enough would let a few hot days put a bend at the nearest allowed temperature.
+fn supported_lines(lines: [Line], days: [Day], min_days: MinDays) -> List<Line> {
+  claim every line in result { every_bend_has_days(line, days, min_days) }
+
+  // A changeover stands in for two bends that are too close together. If one of those is too near
+  // the edge instead, it would just tilt the base load toward the few days beyond.
+  has_short_ramp = lines.any(line => {
+    line.shape is :heating_and_cooling and not has_days_around_bends(line, days, min_days)
+  })
+
+  lines.filter(line => {
+    has_days_around_bends(line, days, min_days)
+      and has_days_between_bends(line, days, min_days)
+      and not (line.shape is :changeover and has_short_ramp)
+  })
+}
+
+// The Bayesian information criterion, which is lower for a better line.
+fn score(line: Line, days: [Day]) -> F64 {
+  count = F64(days.size)
+
+  // Errors below this are rounding, and a line earns nothing by shrinking them.
+  negligible_kwh = 0.005 * mean_kwh(days) + 0.001
+  variance = max(line.squared_error(days) / count, negligible_kwh.powi(2))
+  count * variance.ln() + F64(line.shape.parameters) * count.ln()
+}
+
+// A line is adequate unless there's strong evidence for another.
+fn simplest_adequate(lines: [Line], days: [Day]) -> Line {
+  claim any line in lines { identical(line, result) }
+
+  best = lines.min_by(line => score(line, days)) else panic("there's always a flat line")
+  limit = score(best, days) + strong_evidence
+  adequate = lines.filter(line => score(line, days) <= limit)
+  adequate.min_by(line => (line.shape.parameters, score(line, days)))
+    else panic("the best line is adequate")
+}
+
+pub fn choose(days: [Day], min_days: MinDays) -> Fit {
+  claim every_bend_has_days(result.line, days, min_days)
+
+  lines = least_squares.closest_lines(days).filter(line => {
+    line.shape is :flat or line.shape.parameters * days_per_parameter <= days.size
+  })
+
+  supported = supported_lines(lines, days, min_days)
+  wanted = simplest_adequate(lines, days)
+  Fit {
+    line: simplest_adequate(supported, days),
+    refused: if supported.has(wanted) { none } else { wanted },
+  }
+}

@@ -1,0 +1,75 @@
+import random
+import ./homes { Home, days_of, is_near, spread }
+import ./line { Bend, Shape }
+import ./units { as_float }
+
+const full_year = spread(-8.0, 30.0, 365)
+
+test "each kind of home gets its own shape, through the noise" {
+  (shape, home) = each(
+    (Shape.flat, Home {}),
+    (Shape.heating, Home { heating: 2.0 }),
+    (Shape.cooling, Home { cooling: 3.0 }),
+    (Shape.heating_and_cooling, Home { heating: 2.0, cooling: 3.0 }),
+  )
+  var rng = random.new(each(0..10))
+  fit = choose(home.noisy_days(full_year, edit rng), 10)
+  expect fit.line.shape == shape
+  for bend in fit.line.bends() {
+    expect is_near(as_float(bend.temperature), if bend.kind is :heating { 15.0 } else { 22.0 }, 0.6)
+  }
+}
+
+test "a perfect fit earns no more bends" {
+  expect choose(Home { base: each(0.0, 0.1, 10.0) }.exact_days(full_year), 10).line.shape == :flat
+  expect choose(Home { heating: 2.0 }.exact_days(full_year), 10).line.bends()
+    == [Bend { kind: :heating, temperature: 15.0 }]
+}
+
+test "a winter that always heats has no start of heating" {
+  var rng = random.new(each(0..10))
+  fit = choose(Home { heating: 2.0 }.noisy_days(spread(-8.0, 10.0, 90), edit rng), 10)
+  expect fit.line.shape == :sloped
+  expect fit.line.bends().is_empty()
+}
+
+test "a bend needs exactly the given number of days, on either side" {
+  home = Home { heating: 2.0 }
+  (cold, warm) = each((10, 40), (40, 10))
+  days = home.exact_days(spread(0.0, 14.0, cold) + [15.0, 15.0] + spread(16.0, 25.0, warm))
+  expect choose(days, 10).line.bends() == [Bend { kind: :heating, temperature: 15.0 }]
+  expect choose(days, 11).line.bends().is_empty()
+  expect choose(days, 11).refused?.shape == :heating
+}
+
+test "a few hot days don't make a start of cooling" {
+  weather = spread(-5.0, 21.0, 200) + spread(26.0, 34.0, 6)
+  fit = choose(Home { heating: 2.0, cooling: 4.0 }.exact_days(weather), 10)
+  expect fit.line.shape == :heating
+  expect fit.refused?.shape == :heating_and_cooling
+}
+
+test "a home that goes straight from heating to cooling has one bend" {
+  days = days_of(full_year, temperature => 10.0 + (as_float(temperature) - 18.0).abs())
+  expect choose(days, 10).line.bends() == [Bend { kind: :changeover, temperature: 18.0 }]
+}
+
+test "two bends need days between them" {
+  weather = spread(0.0, 14.0, 50) + spread(16.0, 21.0, 9) + spread(23.0, 32.0, 50)
+  days = Home { heating: 2.0, cooling: 3.0 }.exact_days(weather)
+  expect choose(days, 9).line.shape == :heating_and_cooling
+  expect choose(days, 10).line.shape == :changeover
+}
+
+test "a handful of days only gets a flat line" {
+  days = Home { heating: 2.0 }.exact_days(spread(0.0, 10.0, 5).first_items(each(1..=5)))
+  expect choose(days, 3).line.shape == :flat
+}
+
+test "any days get a line that fits no worse than their mean" (points: List<(i8, u8)>) {
+  var days = Home {}.exact_days([0.0])
+  for (tenths, kwh) in points { days += days_of([Temperature.units(tenths)], _ => F64(kwh)) }
+
+  line = choose(days, 3).line
+  expect line.squared_error(days) <= days.sum(day => (day.kwh - mean_kwh(days)).powi(2)) + 1e-6
+}
