@@ -1,5 +1,5 @@
 // Chooses a period's line: the simplest adequate one, of those whose bends the days support.
-import ./days { Day, mean_kwh }
+import ./days { Day, Period, mean_kwh }
 import ./least_squares
 import ./line { Line }
 import ./units { Temperature }
@@ -81,7 +81,7 @@ fn simplest_adequate(lines: [Line], days: [Day]) -> Line {
     else panic("the best line is adequate")
 }
 
-pub fn choose(days: [Day], min_days: MinDays) -> Fit {
+fn choose(days: [Day], min_days: MinDays) -> Fit {
   claim every_bend_has_days(result.line, days, min_days)
 
   lines = least_squares.closest_lines(days).filter(line => {
@@ -94,4 +94,11 @@ pub fn choose(days: [Day], min_days: MinDays) -> Fit {
     line: simplest_adequate(supported, days),
     refused: if supported.has(wanted) { none } else { wanted },
   }
+}
+
+// One period, and the line through its days.
+pub data Signature { period: Period, fit: Fit }
+
+pub fn Signature.new(period: Period, min_days: MinDays) -> Signature {
+  Signature { period, fit: choose(period.days, min_days) }
 }

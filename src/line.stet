@@ -56,6 +56,10 @@ pub fn Line.kwh_at(self, temperature: Temperature) -> F64 {
   kwh
 }
 
+pub fn Line.mean_kwh(self, weather: [Temperature]) -> F64 {
+  weather.sum(temperature => @kwh_at(temperature)) / F64(weather.size)
+}
+
 pub fn Line.residual(self, day: Day) -> F64 { day.kwh - @kwh_at(day.temperature) }
 
 pub fn Line.squared_error(self, days: [Day]) -> F64 { days.sum(day => @residual(day).powi(2)) }

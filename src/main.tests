@@ -19,6 +19,12 @@ fn with_tool(scene: fn()) {
 }
 
 const home_report = """
+  In the same weather, the home used 1.3 kWh a day less (7.2%)
+    both periods saw: 3.5 to 29.0 °C
+    days in that weather: 52 before and 52 after
+    as metered: from 20.9 to 19.8, which is 1.1 kWh a day less (5.3%)
+    same weather: from 18.3 to 17.0, which is 1.3 kWh a day less (7.2%)
+
   Before: 2025-01-01 to 2025-03-01, 60 days at -0.5 to 29.0 °C
     shape: two bends, for heating and cooling
     heating starts below 15.0 °C
@@ -41,7 +47,7 @@ const home_report = """
 
   """
 
-test "the report describes both periods" with scenarios {
+test "the report compares the periods, and describes each" with scenarios {
   with_tool(() => {
     expect run_command("home.csv --change 2025-03-02") == CommandResult { stdout: home_report }
   })
@@ -61,6 +67,14 @@ test "excluded days are counted in a note" with scenarios {
       .contains("Excluded 2 days with more than 2 hours missing: 2 before and 0 after.\n")
     expect run_command("short.csv --change 2026-01-03 --max-missing 3").stdout
       .contains("Excluded 1 day with more than 3 hours missing: 0 before and 1 after.\n")
+  })
+}
+
+test "with too few shared days, there's no estimate" with scenarios {
+  with_tool(() => {
+    report = run_command("short.csv --change 2026-01-04").stdout
+    expect report.starts_with("No estimate: too little weather in common\n")
+    expect report.contains("same weather: needs 10 days from each period\n")
   })
 }
 

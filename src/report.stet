@@ -1,7 +1,8 @@
 // The study in words.
-import ./days { temperature_span }
+import ./days { mean_kwh, temperature_span }
+import ./fit { Signature }
 import ./line { Bend, Line, Ramp }
-import ./study { Signature, Study }
+import ./study { Study }
 import ./units { Scale }
 
 pub fn day_count(count: Int) -> Text { count.with_noun("day", "days") }
@@ -63,8 +64,47 @@ fn period_section(name: Str, signature: Signature, scale: Scale) -> Text {
   section("{name}: {period.first} to {period.last}, {seen}", facts)
 }
 
+// Describes a change in kWh a day, as in "3.2 kWh a day less (10.4%)".
+pub fn change_text(before: F64, after: F64) -> Text {
+  difference = (before - after).abs()
+  amount = "{tenths(difference)} kWh a day {if after > before { "more" } else { "less" }}"
+
+  // There's no share of an amount that prints as zero.
+  if before < 0.05 { amount } else { "{amount} ({tenths(100.0 * difference / before)}%)" }
+}
+
+fn change_fact(name: Str, before: F64, after: F64) -> Text {
+  "{name}: from {tenths(before)} to {tenths(after)}, which is {change_text(before, after)}"
+}
+
+pub fn verdict(study: Study) -> Text {
+  estimate = study.comparison.estimate else return "No estimate: too little weather in common"
+  "In the same weather, the home used {change_text(estimate.before, estimate.after)}"
+}
+
+fn comparison_section(study: Study) -> Text {
+  overlap = study.comparison.overlap
+  spans = overlap.spans.map(span => span.show(study.scale)).join(", ")
+  var facts: List<Text> = [
+    "both periods saw: {if spans.is_empty() { "no temperature" } else { spans }}",
+    "days in that weather: {overlap.before.size} before and {overlap.after.size} after",
+    change_fact(
+      "as metered",
+      mean_kwh(study.before.period.days),
+      mean_kwh(study.after.period.days),
+    ),
+  ]
+  facts.push(match study.comparison.estimate {
+    some(estimate) => change_fact("same weather", estimate.before, estimate.after)
+    none => "same weather: needs {day_count(study.rules.min_days)} from each period"
+  })
+
+  section(verdict(study), facts)
+}
+
 pub fn text(study: Study) -> Text {
   paragraphs = [
+    comparison_section(study),
     period_section("Before", study.before, study.scale),
     period_section("After", study.after, study.scale),
     notes(study).join("\n"),

@@ -1,8 +1,9 @@
 // Temperatures stay in the scale that the input uses, from the readings to the chart.
 
-pub table Scale | column: Str | symbol: Str | lowest: Int | highest: Int {
-  celsius       | "temp_c"    | "°C"        | -100        | 70
-  fahrenheit    | "temp_f"    | "°F"        | -148        | 158
+// `reach` is how far a day's temperature may be from another, and still count as having seen it.
+pub table Scale | column: Str | symbol: Str | lowest: Int | highest: Int | reach: Temperature {
+  celsius       | "temp_c"    | "°C"        | -100        | 70           | 1.0
+  fahrenheit    | "temp_f"    | "°F"        | -148        | 158          | 1.8
 }
 
 // A day's mean, or a bend. Tenths are exact, so "colder than the bend" has no rounding in it.
@@ -14,6 +15,8 @@ pub fn Scale.show(self, temperature: Temperature) -> Text { "{temperature} {@sym
 
 // From `low` to `high`, including both.
 pub data Span { low: Temperature, high: Temperature }
+
+pub fn Span.has(self, temperature: Temperature) -> Bool { @low <= temperature <= @high }
 
 // Returns every temperature in the span, from the coldest.
 pub fn Span.steps(self) -> List<Temperature> {

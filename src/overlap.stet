@@ -1,0 +1,59 @@
+// Finds the weather that two periods have in common.
+import ./days { Day, temperature_span }
+import ./units { Span, Temperature }
+
+// A period saw a temperature if it had a day at least as cold, one at least as warm, and one
+// nearby.
+pub spec fn saw(days: [Day], temperature: Temperature, reach: Temperature) -> Bool {
+  (any day in days { day.temperature <= temperature })
+    and (any day in days { day.temperature >= temperature })
+    and (any day in days {
+      (day.temperature.units - temperature.units).abs() <= reach.units
+    })
+}
+
+fn has_seen(days: [Day], temperature: Temperature, reach: Temperature) -> Bool {
+  claim result == saw(days, temperature, reach)
+
+  days.any(day => temperature - reach <= day.temperature <= temperature + reach)
+    and days.any(day => day.temperature <= temperature)
+    and days.any(day => day.temperature >= temperature)
+}
+
+// `spans` are the unbroken ranges that both periods saw, from the coldest. `before` and `after` are
+// the temperatures of each period's days in those ranges.
+pub data Overlap { spans: List<Span>, before: List<Temperature>, after: List<Temperature> }
+
+// Joins temperatures that are a tenth apart.
+fn unbroken_spans(rising: [Temperature]) -> List<Span> {
+  var spans = List<Span>()
+  for temperature in rising {
+    if edit spans.last() is some(span) and temperature == span.high + 0.1 {
+      span.high = temperature
+    } else {
+      spans.push(Span { low: temperature, high: temperature })
+    }
+  }
+
+  spans
+}
+
+fn temperatures_among(days: [Day], shared: [Temperature]) -> List<Temperature> {
+  days.map(day => day.temperature).filter(temperature => shared.has(temperature))
+}
+
+pub fn find(before: [Day], after: [Day], reach: Temperature) -> Overlap {
+  claim every temperature in result.before + result.after {
+    saw(before, temperature, reach) and saw(after, temperature, reach)
+  }
+
+  shared = temperature_span(before).steps().filter(temperature => {
+    has_seen(before, temperature, reach) and has_seen(after, temperature, reach)
+  })
+
+  Overlap {
+    spans: unbroken_spans(shared),
+    before: temperatures_among(before, shared),
+    after: temperatures_among(after, shared),
+  }
+}

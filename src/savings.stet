@@ -1,0 +1,38 @@
+// Compares the two periods by running the same days of weather through both lines.
+import ./fit { MinDays, Signature }
+import ./overlap { Overlap, saw }
+import ./units { Temperature }
+
+// Each period's kWh a day, in the same weather.
+pub data Estimate { before: F64, after: F64 }
+
+pub fn Estimate.saving(self) -> F64 { @before - @after }
+
+// `weather` has the temperature of each day, from either period, that the estimate covers.
+pub data Comparison { overlap: Overlap, weather: List<Temperature>, estimate: Estimate? }
+
+fn estimate_over(weather: [Temperature], before: Signature, after: Signature) -> Estimate {
+  Estimate { before: before.fit.line.mean_kwh(weather), after: after.fit.line.mean_kwh(weather) }
+}
+
+pub fn compare(
+  before: Signature,
+  after: Signature,
+  reach: Temperature,
+  min_days: MinDays,
+) -> Comparison {
+  claim every temperature in result.weather {
+    saw(before.period.days, temperature, reach) and saw(after.period.days, temperature, reach)
+  }
+
+  claim (result.estimate is not none)
+    == (result.overlap.before.size >= min_days and result.overlap.after.size >= min_days)
+
+  shared = overlap.find(before.period.days, after.period.days, reach)
+
+  // Taking the days of both favors neither, so swapping the periods only changes the sign.
+  weather = shared.before + shared.after
+  has_enough = min(shared.before.size, shared.after.size) >= min_days
+  estimate = if has_enough { some(estimate_over(weather, before, after)) } else { none }
+  Comparison { overlap: shared, weather, estimate }
+}
