@@ -13,8 +13,9 @@ const days_per_parameter = 3
 // A difference of 6 in the Bayesian information criterion is, by convention, strong evidence.
 const strong_evidence = 6.0
 
-// `refused` is the line that would have been chosen, if its bends had had enough days.
-pub data Fit { line: Line, refused: Line? }
+// `refused` is the line that would have been chosen, if its bends had had enough days. `closest`
+// has the least error of all that were tried, and is only used to judge how sure `line` is.
+pub data Fit { line: Line, refused: Line?, closest: Line }
 
 spec fn every_bend_has_days(line: Line, days: [Day], min_days: Int) -> Bool {
   every bend in line.bends() {
@@ -93,6 +94,8 @@ fn choose(days: [Day], min_days: MinDays) -> Fit {
   Fit {
     line: simplest_adequate(supported, days),
     refused: if supported.has(wanted) { none } else { wanted },
+    closest: lines.min_by(line => line.squared_error(days))
+      else panic("there's always a flat line"),
   }
 }
 

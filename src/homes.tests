@@ -1,7 +1,8 @@
 // Made-up homes whose true lines are known, for the other modules' tests.
 import random
 import time
-import ./days { Day }
+import ./days { Day, Period }
+import ./fit { Signature }
 import ./units { Temperature, as_float }
 
 // It heats below 15 °C and cools above 22 °C, by these kWh for each degree.
@@ -37,6 +38,10 @@ pub fn Home.exact_days(self, weather: [Temperature]) -> List<Day> {
 // Each day is off by about 1.5 kWh.
 pub fn Home.noisy_days(self, weather: [Temperature], edit rng: random.Rng) -> List<Day> {
   days_of(weather, temperature => @kwh(temperature) + 1.5 * rng.normal())
+}
+
+pub fn signature_of(days: [Day]) -> Signature {
+  Signature(Period { first: days[0].date, last: days[days.size - 1].date, days }, 10)
 }
 
 pub fn is_near(actual: F64, expected: F64, within: F64 = 1e-6) -> Bool {

@@ -24,6 +24,7 @@ const home_report = """
     days in that weather: 52 before and 52 after
     as metered: from 20.9 to 19.8, which is 1.1 kWh a day less (5.3%)
     same weather: from 18.3 to 17.0, which is 1.3 kWh a day less (7.2%)
+    saving, with about 95% confidence: 1.3 to 1.3 kWh a day
 
   Before: 2025-01-01 to 2025-03-01, 60 days at -0.5 to 29.0 °C
     shape: two bends, for heating and cooling

@@ -2,6 +2,7 @@
 import ./days { mean_kwh, temperature_span }
 import ./fit { Signature }
 import ./line { Bend, Line, Ramp }
+import ./savings { Estimate }
 import ./study { Study }
 import ./units { Scale }
 
@@ -79,7 +80,16 @@ fn change_fact(name: Str, before: F64, after: F64) -> Text {
 
 pub fn verdict(study: Study) -> Text {
   estimate = study.comparison.estimate else return "No estimate: too little weather in common"
+  if not estimate.is_clear() {
+    return "In the same weather, there's no clear change in energy use"
+  }
+
   "In the same weather, the home used {change_text(estimate.before, estimate.after)}"
+}
+
+pub fn interval_text(estimate: Estimate) -> Text {
+  (low, high) = (estimate.saving() - estimate.margin, estimate.saving() + estimate.margin)
+  "{tenths(low)} to {tenths(high)} kWh a day"
 }
 
 fn comparison_section(study: Study) -> Text {
@@ -94,10 +104,12 @@ fn comparison_section(study: Study) -> Text {
       mean_kwh(study.after.period.days),
     ),
   ]
-  facts.push(match study.comparison.estimate {
-    some(estimate) => change_fact("same weather", estimate.before, estimate.after)
-    none => "same weather: needs {day_count(study.rules.min_days)} from each period"
-  })
+  if study.comparison.estimate is some(estimate) {
+    facts.push(change_fact("same weather", estimate.before, estimate.after))
+    facts.push("saving, with about 95% confidence: {interval_text(estimate)}")
+  } else {
+    facts.push("same weather: needs {day_count(study.rules.min_days)} from each period")
+  }
 
   section(verdict(study), facts)
 }

@@ -1,18 +1,26 @@
 // Compares the two periods by running the same days of weather through both lines.
 import ./fit { MinDays, Signature }
+import ./margin
 import ./overlap { Overlap, saw }
 import ./units { Temperature }
 
-// Each period's kWh a day, in the same weather.
-pub data Estimate { before: F64, after: F64 }
+// Each period's kWh a day, in the same weather, and the 95% margin on their difference.
+pub data Estimate { before: F64, after: F64, margin: F64 }
 
 pub fn Estimate.saving(self) -> F64 { @before - @after }
+
+// A difference that would print as 0.0 isn't a finding, however small its margin is.
+pub fn Estimate.is_clear(self) -> Bool { @saving().abs() > max(@margin, 0.05) }
 
 // `weather` has the temperature of each day, from either period, that the estimate covers.
 pub data Comparison { overlap: Overlap, weather: List<Temperature>, estimate: Estimate? }
 
 fn estimate_over(weather: [Temperature], before: Signature, after: Signature) -> Estimate {
-  Estimate { before: before.fit.line.mean_kwh(weather), after: after.fit.line.mean_kwh(weather) }
+  Estimate {
+    before: before.fit.line.mean_kwh(weather),
+    after: after.fit.line.mean_kwh(weather),
+    margin: margin.of_saving(before, after, weather),
+  }
 }
 
 pub fn compare(

@@ -1,9 +1,6 @@
-import ./days { Day, Period }
-import ./homes { Home, is_near, spread }
-
-fn signature_of(days: [Day]) -> Signature {
-  Signature(Period { first: days[0].date, last: days[days.size - 1].date, days }, 10)
-}
+import random
+import ./days { Day }
+import ./homes { Home, is_near, signature_of, spread }
 
 fn estimate_of(before: [Day], after: [Day]) -> Estimate? {
   compare(signature_of(before), signature_of(after), 1.0, 10).estimate
@@ -41,4 +38,53 @@ test "each period needs enough days in the shared weather" {
   expect estimate_of(winter, Home {}.exact_days(spread(16.0, 36.0, 41))) is none
   expect estimate_of(winter, Home {}.exact_days(spread(0.0, 20.0, 9))) is none
   expect estimate_of(winter, Home {}.exact_days(spread(21.0, 30.0, 41))) is none
+}
+
+test "a refused bend doesn't pass for a change" {
+  home = Home { heating: 2.0, cooling: 4.0 }
+  before = home.exact_days(spread(0.0, 21.0, 200) + spread(22.0, 30.0, 6))
+  after = home.exact_days(spread(0.0, 21.0, 150) + spread(22.0, 30.0, 60))
+  expect signature_of(before).fit.refused is not none
+  expect estimate_of(before, after)?.is_clear() == false
+}
+
+// Both the weather and the household's habits drift from day to day.
+fn lived_days(home: Home, count: Int, mean: F64, edit rng: random.Rng) -> List<Day> {
+  var weather = List<Temperature>(), drift = 5.0 * rng.normal()
+  for _ in 0..count {
+    drift = 0.7 * drift + 3.5 * rng.normal()
+    weather.push(Temperature.from_float(mean + drift, :half_even) else panic("that's finite"))
+  }
+
+  var habit = 0.0
+  homes.days_of(weather, temperature => {
+    habit = 0.5 * habit + 2.0 * rng.normal()
+    home.kwh(temperature) + habit
+  })
+}
+
+const trials = 100
+
+// Counts the trials that find a clear change, when the second season is 3 °C warmer.
+fn clear_changes(before: Home, after: Home, count: Int, mean: F64) -> Int {
+  var rng = random.new(1), found = 0
+  for _ in 0..trials {
+    earlier = lived_days(before, count, mean, edit rng)
+    later = lived_days(after, count, mean + 3.0, edit rng)
+    if estimate_of(earlier, later)?.is_clear() == true { found += 1 }
+  }
+
+  found
+}
+
+test "an unchanged home seldom shows a change" {
+  home = Home { heating: 2.0, cooling: 3.0 }
+  (count, mean) = each((40, 2.0), (120, 8.0), (120, 17.0))
+
+  // A true 5% would exceed 10 of 100 about once in a hundred seeds.
+  expect clear_changes(home, home, count, mean) <= 10
+}
+
+test "a cut of a fifth in heating is nearly always found" {
+  expect clear_changes(Home { heating: 2.0 }, Home { heating: 1.6 }, 120, 2.0) >= 95
 }

@@ -1,0 +1,78 @@
+// How far off a line's mean energy may be, over some weather. The margin aims at 95% confidence.
+import time
+import ./days { Day }
+import ./fit { Signature }
+import ./line { Bend, Line }
+import ./units { Temperature, as_float }
+
+// Bends divide a line into straight stretches, which are numbered from the coldest.
+fn stretch_of(temperature: Temperature, bends: [Bend]) -> Int {
+  bends.count(bend => bend.temperature < temperature)
+}
+
+// The variance of a straight regression through `days`, at the mean of `weather`. A level stretch
+// gets the slope's term too, since it may have a slope that was too slight to find.
+fn stretch_variance(line: Line, days: [Day], weather: [Temperature]) -> F64 {
+  require days.size >= 3
+
+  count = F64(days.size)
+  center = days.sum(day => as_float(day.temperature)) / count
+  distance = weather.sum(as_float) / F64(weather.size) - center
+
+  // Each temperature was rounded to a tenth. That much spread also keeps this from being zero.
+  rounding = 0.1.powi(2) / 12.0
+  spread = days.sum(day => (as_float(day.temperature) - center).powi(2) + rounding)
+  line.squared_error(days) / (count - 2.0) * (1.0 / count + distance.powi(2) / spread)
+}
+
+// With its bends free to move, each stretch is in effect fitted alone, and has its own scatter.
+fn variance_if_independent(line: Line, days: [Day], weather: [Temperature]) -> F64 {
+  bends = line.bends()
+  var variance = 0.0
+  for stretch, part in weather.group_by(temperature => stretch_of(temperature, bends)) {
+    fitted = days.filter(day => stretch_of(day.temperature, bends) == stretch)
+    variance += (F64(part.size) / F64(weather.size)).powi(2) * stretch_variance(line, fitted, part)
+  }
+
+  variance
+}
+
+// Visitors and holidays last for days, so neighboring days repeat each other's errors. Returns how
+// many days are then worth one independent day, from the correlation of each with the next.
+fn days_per_independent_day(line: Line, days: [Day]) -> F64 {
+  var products = 0.0
+  for at in 1..days.size {
+    if time.days_between(days[at - 1].date, days[at].date) == 1 {
+      products += line.residual(days[at - 1]) * line.residual(days[at])
+    }
+  }
+
+  if products <= 0.0 { return 1.0 }
+  correlation = products / line.squared_error(days)
+  (1.0 + correlation) / (1.0 - correlation)
+}
+
+// Student's t for a two-sided 95% interval, by the start of its Cornish-Fisher series.
+fn student_t(freedom: F64) -> F64 {
+  1.96 + 2.372 / freedom + 2.823 / freedom.powi(2) + 2.556 / freedom.powi(3)
+}
+
+// The margin that comes from the days' scatter around the line.
+fn scatter(signature: Signature, weather: [Temperature]) -> F64 {
+  (line, days) = (signature.fit.line, signature.period.days)
+  repetition = days_per_independent_day(line, days)
+  freedom = max(F64(days.size) / repetition - F64(line.shape.parameters), 1.0)
+  student_t(freedom) * (repetition * variance_if_independent(line, days, weather)).sqrt()
+}
+
+// A bend that was refused, or too slight to earn its place, may be real. This is how much it would
+// move the mean.
+fn shape_doubt(signature: Signature, weather: [Temperature]) -> F64 {
+  signature.fit.closest.mean_kwh(weather) - signature.fit.line.mean_kwh(weather)
+}
+
+// Returns the margin on the difference between the two lines' means.
+pub fn of_saving(before: Signature, after: Signature, weather: [Temperature]) -> F64 {
+  scatter(before, weather).hypot(scatter(after, weather))
+    + (shape_doubt(before, weather) - shape_doubt(after, weather)).abs()
+}
