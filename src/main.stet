@@ -3,6 +3,7 @@ import cli
 import io
 import system
 import time
+import ./chart
 import ./days
 import ./fit
 import ./readings
@@ -13,6 +14,7 @@ import ./study { Rules, Study }
 data Options {
   file: cli.FileOrDash,  // hourly CSV with the columns time, kwh, and temp_c or temp_f
   change: time.Date,  // the first day of the new control method
+  svg: cli.File?,  // save the chart here
   max_missing: days.MissingHours = 2,  // exclude a day that lacks more hours than this
   min_days: fit.MinDays = 10,  // the days that a bend needs on each side
 }
@@ -22,7 +24,7 @@ Options is cli.Cli {
 }
 
 // Each case holds the message for the user.
-type Failure = bad_data(Text) | read_failed(Text) | write_failed(Text)
+type Failure = bad_data(Text) | bad_option(Text) | read_failed(Text) | write_failed(Text)
 
 fn read_hours(file: cli.FileOrDash) -> readings.Readings {
   bytes = io.reader_or_stdin(file.path()).read_all() catch e { fail Failure.read_failed("{e}") }
@@ -45,8 +47,22 @@ fn read_study(options: Options) -> Study {
   }
 }
 
+fn save_chart(findings: Study, chart_file: Path, input: Path?) {
+  if input is some(input_file) and io.is_same_file(input_file, chart_file) {
+    fail Failure.bad_option("--svg names the input file")
+  }
+
+  io.save_or_print(chart_file, add => add(chart.svg(findings)))
+}
+
 fn run(options: Options) {
   findings = read_study(options)
+  if options.svg is some(file) {
+    save_chart(findings, file.path(), options.file.path()) catch io.Error(e) {
+      fail Failure.write_failed("the chart wasn't saved: {e}")
+    }
+  }
+
   io.with_stdout(add => add(report.text(findings))) catch e {
     fail Failure.write_failed("the report is incomplete: {e}")
   }
@@ -61,7 +77,7 @@ fn main() -> u8 {
   run(options) catch failure {
     return match failure {
       :bad_data(message) => report_error(1, message)
-      :read_failed(message) => report_error(2, message)
+      :bad_option(message) | :read_failed(message) => report_error(2, message)
       :write_failed(message) => report_error(3, message)
     }
   }

@@ -1,5 +1,5 @@
 // These tests run the real main on a simulated machine.
-import server/scenarios { CommandResult, run_command }
+import server/scenarios { CommandResult, read_file, run_command }
 import ./homes
 
 // Four days at 5 °C. The second lacks 3 hours, and the third has no rows.
@@ -98,5 +98,29 @@ test "bad input is named, with its line" with scenarios {
 
     expect run_command("x --change 2026-01-04")
       == CommandResult { exit_code: 2, stderr: "signature: \"x\": no such file or folder\n" }
+  })
+}
+
+test "--svg saves the chart, and the report is still printed" with scenarios {
+  with_tool(() => {
+    expect run_command("home.csv --change 2025-03-02 --svg chart.svg")
+      == CommandResult { stdout: home_report }
+    expect read_file("chart.svg")?.starts_with("<svg ") == true
+  })
+}
+
+test "the chart never replaces the readings" with scenarios {
+  with_tool(() => {
+    expect run_command("short.csv --change 2026-01-04 --svg ./short.csv")
+      == CommandResult { exit_code: 2, stderr: "signature: --svg names the input file\n" }
+    expect read_file("short.csv") == short_log()
+  })
+}
+
+test "a chart that can't be saved is an error" with scenarios {
+  with_tool(() => {
+    result = run_command("short.csv --change 2026-01-04 --svg nowhere/chart.svg")
+    expect result.exit_code == 3
+    expect result.stderr.starts_with("signature: the chart wasn't saved: ")
   })
 }

@@ -1,0 +1,144 @@
+// The study as an SVG scatter chart.
+import markup
+import ./axis { Axis }
+import ./days { temperature_span }
+import ./drawing { Point, circle, diamond, polyline, segment, text, upward_text }
+import ./fit { Signature }
+import ./line { Line }
+import ./report
+import ./study { Study }
+import ./units { Span, Temperature, as_float }
+
+const style: Html = embed "chart_style.html"
+
+const width = 1100.0
+const page_margin = 32.0
+const plot_left = 84.0
+const plot_right = 800.0
+const plot_top = 170.0
+const plot_bottom = 590.0
+const notes_top = 668.0
+const note_height = 19.0
+
+// A period's name is also its class in the style sheet.
+table Side | title: Str {
+  before   | "Before"
+  after    | "After"
+}
+
+fn Side.signature(self, study: Study) -> read Signature {
+  match self {
+    :before => study.before
+    :after => study.after
+  }
+}
+
+// The periods differ in shape as well as color, for print and for color-blind readers.
+fn Side.marker(self, class: Str, center: Point) -> Html {
+  match self {
+    :before => circle("{class} before", center, 3.0)
+    :after => diamond("{class} after", center, 3.8)
+  }
+}
+
+type Frame { x: Axis, y: Axis }
+
+fn Frame.new(study: Study) -> Frame {
+  // Energy is drawn from zero, so that a small saving doesn't look large.
+  var least = 0.0, most = 0.0
+  for side in Side.all {
+    signature = side.signature(study)
+    for day in signature.period.days {
+      fitted = signature.fit.line.kwh_at(day.temperature)
+      least = min(least, min(fitted, signature.fit.line.base))
+      most = max(most, max(day.kwh, fitted))
+    }
+  }
+
+  span = temperature_span(study.before.period.days + study.after.period.days)
+  (coldest, warmest) = (as_float(span.low), as_float(span.high))
+  Frame {
+    x: Axis { low: coldest - 1.0, high: warmest + 1.0, start: plot_left, end: plot_right },
+    y: Axis { low: least, high: most * 1.05 + 1.0, start: plot_bottom, end: plot_top },
+  }
+}
+
+fn Frame.x_of(self, temperature: Temperature) -> F64 { @x.pixel(as_float(temperature)) }
+
+fn Frame.point(self, temperature: Temperature, kwh: F64) -> Point {
+  Point { x: @x_of(temperature), y: @y.pixel(kwh) }
+}
+
+// Returns the line's ends and corners, within the span.
+fn Frame.path(self, line: Line, span: Span) -> List<Point> {
+  corners = line.bends().map(bend => bend.temperature).filter(corner => span.has(corner))
+  ([span.low] + corners + [span.high]).map(at => @point(at, line.kwh_at(at)))
+}
+
+fn axes(frame: Frame, study: Study) -> List<Html> {
+  var parts = List<Html>()
+  for tick in frame.x.ticks() {
+    parts.push(segment("grid", tick.pixel, plot_top, tick.pixel, plot_bottom))
+    parts.push(text("quiet middle", tick.pixel, plot_bottom + 19.0, tick.label))
+  }
+
+  for tick in frame.y.ticks() {
+    parts.push(segment("grid", plot_left, tick.pixel, plot_right, tick.pixel))
+    parts.push(text("quiet end", plot_left - 9.0, tick.pixel + 4.0, tick.label))
+  }
+
+  x_title = "Mean outdoor temperature of the day ({study.scale.symbol})"
+  parts.push(text("middle", (plot_left + plot_right) / 2.0, plot_bottom + 41.0, x_title))
+  parts.push(
+    upward_text("middle", page_margin + 2.0, (plot_top + plot_bottom) / 2.0, "Energy (kWh a day)")
+  )
+  parts
+}
+
+fn scatter(frame: Frame, side: Side, study: Study) -> List<Html> {
+  side.signature(study).period.days
+    .map(day => side.marker("day", frame.point(day.temperature, day.kwh)))
+}
+
+// A line stops where its own period's days do.
+fn fitted_line(frame: Frame, side: Side, study: Study) -> List<Html> {
+  signature = side.signature(study)
+  path = frame.path(signature.fit.line, temperature_span(signature.period.days))
+  [polyline("halo", path), polyline("fit {side.name}", path)]
+}
+
+fn legend(side: Side, study: Study) -> List<Html> {
+  period = side.signature(study).period
+  (x, y) = (plot_left + 360.0 * F64(Int(side)), 102.0)
+  words = "{side.title}: {period.first} to {period.last}, {report.day_count(period.days.size)}"
+  [
+    segment("fit {side.name}", x + 14.0, y - 4.0, x + 32.0, y - 4.0),
+    side.marker("key", Point { x: x + 4.0, y: y - 4.0 }),
+    text("", x + 40.0, y, words),
+  ]
+}
+
+pub fn svg(study: Study) -> Text {
+  frame = Frame(study)
+  title = report.verdict(study)
+  var parts = axes(frame, study)
+  parts.push(text("title", page_margin, 44.0, title))
+  for side in Side.all { parts += legend(side, study) + scatter(frame, side, study) }
+  for side in Side.all { parts += fitted_line(frame, side, study) }
+
+  var bottom = notes_top
+  for note in report.notes(study) {
+    parts.push(text("quiet", page_margin, bottom, note))
+    bottom += note_height
+  }
+
+  height = bottom + 8.0
+  page: Html = """
+    <svg xmlns="http://www.w3.org/2000/svg" width="{width}" height="{height}" viewBox="0 0 {width} {height}" role="img">
+    <title>{title}</title>
+    {style}<rect width="100%" height="100%" fill="white"/>
+    {parts}</svg>
+
+    """
+  page.xml()
+}

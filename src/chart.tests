@@ -1,0 +1,55 @@
+import ./days { Day }
+import ./homes { Home, days_of, hourly_csv, nth_date, retrofit_days, spread }
+import ./readings
+import ./study { Rules }
+
+// The days are given consecutive dates, and the change comes between the two lists.
+fn study_of(before: [Day], after: [Day]) -> Study {
+  var days = before + after
+  for index in 0..days.size { days[index].date = nth_date(index) }
+  rules = Rules { change: nth_date(before.size), max_missing: 2, min_days: 10 }
+  Study(readings.parse(hourly_csv(days)), rules)
+}
+
+fn retrofit() -> Study { study_of(retrofit_days()[..60], retrofit_days()[60..]) }
+
+test "the chart has a marker for each day, and the report's verdict and note" {
+  chart = svg(study_of(retrofit_days()[..60], retrofit_days()[60..110]))
+  expect chart.count("class='day before'") == 60
+  expect chart.count("class='day after'") == 50
+  expect svg(retrofit()).contains(">In the same weather, the home used 1.3 kWh a day less (7.2%)<")
+  expect chart.contains(">No day was excluded: none has more than 2 hours missing.<")
+}
+
+test "days and lines are drawn where the axes say" {
+  // The axes run from -1.5 to 34 °C, over 716 pixels, and from 0 to 46.15 kWh, over 420.
+  chart = svg(retrofit())
+  expect chart.contains("class='day before' cx='114.3' cy='226.0'")  // 0 °C and 40 kWh
+  expect chart.contains(
+    "class='fit before' points='104.2,216.9 416.8,499.0 558.0,499.0 699.2,307.9'"
+  )
+}
+
+test "any two periods are drawn inside the frame" (ones: List<(i8, u16)>, others: List<(i8, u16)>) {
+  var periods = List<List<Day>>()
+  for points in [ones, others] {
+    var days = Home { base: 0.0 }.exact_days([0.0])
+    for (fifths, kwh) in points {
+      days += days_of([Temperature.units(2 * Int(fifths))], _ => F64(kwh))
+    }
+
+    periods.push(days)
+  }
+
+  study = study_of(periods[0], periods[1])
+  frame = Frame(study)
+  for signature in [study.before, study.after] {
+    days = signature.period.days
+    points = days.map(day => frame.point(day.temperature, day.kwh))
+    for point in points + frame.path(signature.fit.line, temperature_span(days)) {
+      expect plot_left <= point.x <= plot_right and plot_top <= point.y <= plot_bottom + 0.01
+    }
+  }
+
+  expect not svg(study).lower_ascii().contains("nan")
+}

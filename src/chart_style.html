@@ -1,0 +1,15 @@
+<style>
+  text { font: 13px "Helvetica Neue", Helvetica, Arial, sans-serif; fill: #27303a }
+  .before { color: #c2570c }
+  .after { color: #1769aa }
+  .title { font-size: 24px; font-weight: bold }
+  .quiet { fill: #606b77 }
+  .middle { text-anchor: middle }
+  .end { text-anchor: end }
+  .grid { stroke: #27303a; stroke-opacity: 0.1 }
+  .day, .key { fill: currentColor }
+  .day { fill-opacity: 0.4 }
+  .fit, .halo { fill: none; stroke-linejoin: round; stroke-linecap: round }
+  .fit { stroke: currentColor; stroke-width: 2.5 }
+  .halo { stroke: white; stroke-width: 5; stroke-opacity: 0.8 }
+</style>
