@@ -2,7 +2,9 @@
 import markup
 import ./axis { Axis }
 import ./days { temperature_span }
-import ./drawing { Point, circle, diamond, polyline, segment, text, upward_text }
+import ./drawing {
+  Point, circle, diamond, fitted_text, polyline, rectangle, segment, text, upward_text,
+}
 import ./fit { Signature }
 import ./line { Line }
 import ./report
@@ -19,11 +21,13 @@ const plot_top = 170.0
 const plot_bottom = 590.0
 const notes_top = 668.0
 const note_height = 19.0
+const label_char_width = 6.4
 
-// A period's name is also its class in the style sheet.
-table Side | title: Str {
-  before   | "Before"
-  after    | "After"
+// A period's name is also its class in the style sheet. Each has a lane of its own above the plot,
+// so that their labels don't collide when their bends are close.
+table Side | title: Str | lane: F64 {
+  before   | "Before"   | 137.0
+  after    | "After"    | 159.0
 }
 
 fn Side.signature(self, study: Study) -> read Signature {
@@ -107,6 +111,55 @@ fn fitted_line(frame: Frame, side: Side, study: Study) -> List<Html> {
   [polyline("halo", path), polyline("fit {side.name}", path)]
 }
 
+// Marks each bend, and joins it to its lane.
+fn bend_marks(frame: Frame, side: Side, study: Study) -> List<Html> {
+  line = side.signature(study).fit.line
+  var parts = List<Html>()
+  for bend in line.bends() {
+    corner = frame.point(bend.temperature, line.kwh_at(bend.temperature))
+    parts.push(segment("leader {side.name}", corner.x, side.lane - 11.0, corner.x, corner.y))
+    parts.push(circle("bend {side.name}", corner, 4.5))
+  }
+
+  parts
+}
+
+data Label { words: Text, left: F64, width: F64 }
+
+// A label for heating goes on the cold side of its bend, and any other on the warm side. It moves
+// right where it would leave the page, or run into the one before.
+fn place_labels(frame: Frame, side: Side, study: Study) -> List<Label> {
+  var labels = List<Label>(), free = page_margin
+  for bend in side.signature(study).fit.line.bends() {
+    words = "{side.title}: {report.bend_label(bend, study.scale)}"
+    label_width = label_char_width * F64(words.char_count())
+    x = frame.x_of(bend.temperature)
+    left = max(if bend.kind is :heating { x - label_width - 6.0 } else { x + 6.0 }, free)
+    labels.push(Label { words, left, width: label_width })
+    free = left + label_width + 12.0
+  }
+
+  labels
+}
+
+fn bend_labels(frame: Frame, side: Side, study: Study) -> List<Html> {
+  line = side.signature(study).fit.line
+  if line.bends().is_empty() {
+    return [
+      text("label {side.name}", plot_left, side.lane, "{side.title}: {line.shape.description}"),
+    ]
+  }
+
+  var parts = List<Html>()
+  for label in place_labels(frame, side, study) {
+    // This hides any leader that passes behind the words.
+    parts.push(rectangle("blank", label.left, side.lane - 12.0, label.width, 16.0))
+    parts.push(fitted_text("label {side.name}", label.left, side.lane, label.width, label.words))
+  }
+
+  parts
+}
+
 fn legend(side: Side, study: Study) -> List<Html> {
   period = side.signature(study).period
   (x, y) = (plot_left + 360.0 * F64(Int(side)), 102.0)
@@ -125,6 +178,8 @@ pub fn svg(study: Study) -> Text {
   parts.push(text("title", page_margin, 44.0, title))
   for side in Side.all { parts += legend(side, study) + scatter(frame, side, study) }
   for side in Side.all { parts += fitted_line(frame, side, study) }
+  for side in Side.all { parts += bend_marks(frame, side, study) }
+  for side in Side.all { parts += bend_labels(frame, side, study) }
 
   var bottom = notes_top
   for note in report.notes(study) {

@@ -53,3 +53,31 @@ test "any two periods are drawn inside the frame" (ones: List<(i8, u16)>, others
 
   expect not svg(study).lower_ascii().contains("nan")
 }
+
+test "each bend is marked, and labeled with its temperature" {
+  chart = svg(retrofit())
+  side = each(Side.all)
+  expect chart.count("class='bend {side.name}'") == 2
+  expect chart.contains(">{side.title}: heating starts below 15.0 °C<")
+  expect chart.contains(">{side.title}: cooling starts above 22.0 °C<")
+}
+
+test "a line with no bend gets no start of heating" {
+  winter = spread(-10.0, 10.0, 30)
+  chart = svg(study_of(Home { heating: 2.0 }.exact_days(winter), Home {}.exact_days(winter)))
+  expect chart.contains(">Before: sloped, with no bend<") and chart.contains(">After: flat<")
+  expect not chart.contains("class='bend") and not chart.contains("starts")
+}
+
+test "labels stay on the page and apart, when the bends are near an edge" {
+  weather = each(
+    spread(13.0, 24.0, 60) + spread(25.0, 70.0, 10),
+    spread(-90.0, 12.0, 10) + spread(13.0, 24.0, 60),
+  )
+  days = Home { heating: 9.0, cooling: 9.0 }.exact_days(weather)
+  study = study_of(days, days)
+  [heating, cooling] = place_labels(Frame(study), :before, study) else panic("there are two bends")
+  expect heating.left >= page_margin
+  expect heating.left + heating.width < cooling.left
+  expect cooling.left + cooling.width <= width - page_margin
+}

@@ -12,4 +12,8 @@
   .fit, .halo { fill: none; stroke-linejoin: round; stroke-linecap: round }
   .fit { stroke: currentColor; stroke-width: 2.5 }
   .halo { stroke: white; stroke-width: 5; stroke-opacity: 0.8 }
+  .leader { stroke: currentColor; stroke-dasharray: 3 3 }
+  .bend { fill: white; stroke: currentColor; stroke-width: 2 }
+  .label { fill: currentColor; font-weight: bold }
+  .blank { fill: white }
 </style>

@@ -9,12 +9,21 @@ pub fn text(class: Str, x: F64, y: F64, words: Str) -> Html {
   "<text class='{class}' x='{px(x)}' y='{px(y)}'>{words}</text>\n"
 }
 
+// The viewer spaces the letters to fill `width`, whatever its fonts are.
+pub fn fitted_text(class: Str, x: F64, y: F64, width: F64, words: Str) -> Html {
+  "<text class='{class}' x='{px(x)}' y='{px(y)}' textLength='{px(width)}'>{words}</text>\n"
+}
+
 pub fn upward_text(class: Str, x: F64, y: F64, words: Str) -> Html {
   "<g transform='rotate(-90)'>{text(class, -y, x, words)}</g>\n"
 }
 
 pub fn segment(class: Str, x1: F64, y1: F64, x2: F64, y2: F64) -> Html {
   "<line class='{class}' x1='{px(x1)}' y1='{px(y1)}' x2='{px(x2)}' y2='{px(y2)}'/>\n"
+}
+
+pub fn rectangle(class: Str, x: F64, y: F64, width: F64, height: F64) -> Html {
+  "<rect class='{class}' x='{px(x)}' y='{px(y)}' width='{px(width)}' height='{px(height)}'/>\n"
 }
 
 fn coordinates(points: [Point]) -> Text {
