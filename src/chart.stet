@@ -3,10 +3,11 @@ import markup
 import ./axis { Axis }
 import ./days { temperature_span }
 import ./drawing {
-  Point, circle, diamond, fitted_text, polyline, rectangle, segment, text, upward_text,
+  Point, circle, diamond, fitted_text, polygon, polyline, rectangle, segment, text, upward_text,
 }
 import ./fit { Signature }
 import ./line { Line }
+import ./panel
 import ./report
 import ./study { Study }
 import ./units { Span, Temperature, as_float }
@@ -19,6 +20,7 @@ const plot_left = 84.0
 const plot_right = 800.0
 const plot_top = 170.0
 const plot_bottom = 590.0
+const panel_left = 840.0
 const notes_top = 668.0
 const note_height = 19.0
 const label_char_width = 6.4
@@ -77,6 +79,35 @@ fn Frame.point(self, temperature: Temperature, kwh: F64) -> Point {
 fn Frame.path(self, line: Line, span: Span) -> List<Point> {
   corners = line.bends().map(bend => bend.temperature).filter(corner => span.has(corner))
   ([span.low] + corners + [span.high]).map(at => @point(at, line.kwh_at(at)))
+}
+
+// The plot is gray except where both periods saw the temperature. There the gap between the lines
+// is shaded, if it went into an estimate.
+fn shared_weather(frame: Frame, study: Study) -> List<Html> {
+  height = plot_bottom - plot_top
+  var parts: List<Html> = [
+    rectangle("unshared", plot_left, plot_top, plot_right - plot_left, height),
+  ]
+  for span in study.comparison.overlap.spans {
+    // A temperature stands for all that round to it.
+    left = frame.x.pixel(as_float(span.low) - 0.05)
+    right = frame.x.pixel(as_float(span.high) + 0.05)
+    parts.push(rectangle("blank shared", left, plot_top, right - left, height))
+    if study.comparison.estimate is none { continue }
+
+    back = frame.path(study.after.fit.line, span).reversed()
+    parts.push(polygon("gap", frame.path(study.before.fit.line, span) + back))
+  }
+
+  parts
+}
+
+fn subtitle(study: Study) -> Text {
+  if study.comparison.estimate is some(estimate) {
+    return "With about 95% confidence, the saving is {report.interval_text(estimate)}."
+  }
+
+  "Days at temperatures that both periods saw: {report.shared_days_text(study)}."
 }
 
 fn axes(frame: Frame, study: Study) -> List<Html> {
@@ -174,8 +205,10 @@ fn legend(side: Side, study: Study) -> List<Html> {
 pub fn svg(study: Study) -> Text {
   frame = Frame(study)
   title = report.verdict(study)
-  var parts = axes(frame, study)
+  var parts = shared_weather(frame, study) + axes(frame, study)
   parts.push(text("title", page_margin, 44.0, title))
+  parts.push(text("subtitle quiet", page_margin, 69.0, subtitle(study)))
+  parts += panel.draw(study, Point { x: panel_left, y: plot_top + 30.0 })
   for side in Side.all { parts += legend(side, study) + scatter(frame, side, study) }
   for side in Side.all { parts += fitted_line(frame, side, study) }
   for side in Side.all { parts += bend_marks(frame, side, study) }

@@ -81,3 +81,32 @@ test "labels stay on the page and apart, when the bends are near an edge" {
   expect heating.left + heating.width < cooling.left
   expect cooling.left + cooling.width <= width - page_margin
 }
+
+test "the gap between the lines is shaded only from 3.5 to 29 °C, which both periods saw" {
+  corners = "184.8,289.7 416.8,499.0 558.0,499.0 699.2,307.9 699.2,307.9 558.0,499.0 416.8,499.0 184.8,342.0"
+  expect svg(retrofit()).contains("class='gap' points='{corners}'")
+  expect svg(retrofit()).count("<polygon class='gap'") == 1
+}
+
+test "the panel has the report's numbers, in its order" {
+  words = [
+    "As metered",
+    "20.9",
+    "19.8",
+    "1.1 kWh a day less (5.3%)",
+    "In the same weather",
+    "18.3",
+    "17.0",
+    "1.3 kWh a day less (7.2%)",
+  ]
+  chart = svg(retrofit())
+  expect words.map(word => chart.find_bytes(">{word}<") else panic("no {word}")).is_sorted()
+}
+
+test "a winter and a summer aren't compared" {
+  home = Home { heating: 2.0, cooling: 3.0 }
+  chart =
+    svg(study_of(home.exact_days(spread(-5.0, 10.0, 30)), home.exact_days(spread(18.0, 30.0, 30))))
+  expect chart.contains(">No estimate: too little weather in common<")
+  expect not chart.contains("class='gap'") and not chart.contains("class='blank shared'")
+}

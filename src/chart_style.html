@@ -16,4 +16,9 @@
   .bend { fill: white; stroke: currentColor; stroke-width: 2 }
   .label { fill: currentColor; font-weight: bold }
   .blank { fill: white }
+  .heading { font-size: 16px; font-weight: bold }
+  .subtitle { font-size: 15px }
+  .strong { font-weight: bold }
+  .unshared { fill: #e9ecef }
+  .gap { fill: #f7d046; fill-opacity: 0.55 }
 </style>

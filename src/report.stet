@@ -92,12 +92,16 @@ pub fn interval_text(estimate: Estimate) -> Text {
   "{tenths(low)} to {tenths(high)} kWh a day"
 }
 
-fn comparison_section(study: Study) -> Text {
+pub fn shared_days_text(study: Study) -> Text {
   overlap = study.comparison.overlap
-  spans = overlap.spans.map(span => span.show(study.scale)).join(", ")
+  "{overlap.before.size} before and {overlap.after.size} after"
+}
+
+fn comparison_section(study: Study) -> Text {
+  spans = study.comparison.overlap.spans.map(span => span.show(study.scale)).join(", ")
   var facts: List<Text> = [
     "both periods saw: {if spans.is_empty() { "no temperature" } else { spans }}",
-    "days in that weather: {overlap.before.size} before and {overlap.after.size} after",
+    "days in that weather: {shared_days_text(study)}",
     change_fact(
       "as metered",
       mean_kwh(study.before.period.days),
