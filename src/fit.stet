@@ -48,17 +48,23 @@ fn has_days_between_bends(line: Line, days: [Day], min_days: MinDays) -> Bool {
 fn supported_lines(lines: [Line], days: [Day], min_days: MinDays) -> List<Line> {
   claim every line in result { every_bend_has_days(line, days, min_days) }
 
+  lines.filter(line => {
+    has_days_around_bends(line, days, min_days) and has_days_between_bends(line, days, min_days)
+  })
+}
+
+fn lines_to_try(days: [Day], min_days: MinDays) -> List<Line> {
+  lines = least_squares.closest_lines(days).filter(line => {
+    line.shape is :flat or line.shape.parameters * days_per_parameter <= days.size
+  })
+
   // A changeover stands in for two bends that are too close together. If one of those is too near
   // the edge instead, it would just tilt the base load toward the few days beyond.
   has_short_ramp = lines.any(line => {
     line.shape is :heating_and_cooling and not has_days_around_bends(line, days, min_days)
   })
 
-  lines.filter(line => {
-    has_days_around_bends(line, days, min_days)
-      and has_days_between_bends(line, days, min_days)
-      and not (line.shape is :changeover and has_short_ramp)
-  })
+  lines.filter(line => not (line.shape is :changeover and has_short_ramp))
 }
 
 // The Bayesian information criterion, which is lower for a better line.
@@ -85,10 +91,7 @@ fn simplest_adequate(lines: [Line], days: [Day]) -> Line {
 fn choose(days: [Day], min_days: MinDays) -> Fit {
   claim every_bend_has_days(result.line, days, min_days)
 
-  lines = least_squares.closest_lines(days).filter(line => {
-    line.shape is :flat or line.shape.parameters * days_per_parameter <= days.size
-  })
-
+  lines = lines_to_try(days, min_days)
   supported = supported_lines(lines, days, min_days)
   wanted = simplest_adequate(lines, days)
   Fit {

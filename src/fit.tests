@@ -73,3 +73,13 @@ test "any days get a line that fits no worse than their mean" (points: List<(i8,
   line = choose(days, 3).line
   expect line.squared_error(days) <= days.sum(day => (day.kwh - mean_kwh(days)).powi(2)) + 1e-6
 }
+
+test "a line is only said to be refused if it does lack days" {
+  // The cooling is slight, so a changeover is often adequate where two bends are refused.
+  weather = spread(0.0, 21.0, 100) + spread(23.0, 26.0, 6)
+  var rng = random.new(each(0..30))
+  days = Home { heating: 2.0, cooling: 1.2 }.noisy_days(weather, edit rng)
+  if choose(days, 10).refused is some(line) {
+    expect not (has_days_around_bends(line, days, 10) and has_days_between_bends(line, days, 10))
+  }
+}

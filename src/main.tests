@@ -57,7 +57,7 @@ test "the report compares the periods, and describes each" with scenarios {
 test "a refused bend is named in a note" with scenarios {
   with_tool(() => {
     expect run_command("home.csv --change 2025-03-02 --min-days 15").stdout.contains(
-      "Before: a line that bends at 15.0 °C and 22.0 °C was refused, as it lacks 15 days on each side"
+      "Before: a line that bends at 15.0 °C and 22.0 °C was refused, as it needs 15 days on each side and between."
     )
   })
 }

@@ -27,8 +27,9 @@ pub fn exclusion_note(study: Study) -> Text {
 fn refusal_note(name: Str, signature: Signature, study: Study) -> Text? {
   bends = (try signature.fit.refused).bends()
   places = bends.map(bend => study.scale.show(bend.temperature)).join(" and ")
-  need = "{day_count(study.rules.min_days)} on each side of a bend"
-  "{name}: a line that bends at {places} was refused, as it lacks {need}."
+  sides = if bends.size == 1 { "on each side" } else { "on each side and between" }
+  need = "{day_count(study.rules.min_days)} {sides}"
+  "{name}: a line that bends at {places} was refused, as it needs {need}."
 }
 
 pub fn notes(study: Study) -> List<Text> {
