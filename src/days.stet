@@ -18,11 +18,16 @@ pub fn temperature_span(days: [Day]) -> Span {
 
 pub fn mean_kwh(days: [Day]) -> F64 { days.sum(day => day.kwh) / F64(days.size) }
 
-// The complete days from `first` to `last`, in order.
-pub data Period { first: time.Date, last: time.Date, days: List<Day> }
+// The complete days from `first` to `last`, in order. `logged_dates` counts the dates that have
+// any row, complete or not.
+pub data Period { first: time.Date, last: time.Date, days: List<Day>, logged_dates: Int }
 
-// This includes the dates that have no rows at all.
-pub fn Period.excluded_days(self) -> Int { time.days_between(@first, @last) + 1 - @days.size }
+fn Period.length(self) -> Int { time.days_between(@first, @last) + 1 }
+
+pub fn Period.excluded_days(self) -> Int { @length() - @days.size }
+
+// These are among the excluded days.
+pub fn Period.days_without_rows(self) -> Int { @length() - @logged_dates }
 
 fn has_measurement(readings: [Reading], hour: Int) -> Bool {
   readings.any(reading => reading.hour == hour and reading.measurement is not none)
@@ -90,8 +95,13 @@ pub fn split(hours: [Reading], change: time.Date, max_missing: MissingHours) -> 
   if before.is_empty() { fail EmptyPeriod.before }
   if after.is_empty() { fail EmptyPeriod.after }
 
-  first = hours.min_by(reading => reading.date)?.date else panic("a day has readings")
-  last = hours.max_by(reading => reading.date)?.date else panic("a day has readings")
+  dates = Set.of(hours.map(reading => reading.date)).keys()
+  first = dates.min() else panic("a day has readings")
+  last = dates.max() else panic("a day has readings")
   eve = change.plus_days(-1) else panic("there's a day before the change")
-  (Period { first, last: eve, days: before }, Period { first: change, last, days: after })
+  logged_before = dates.count(date => date < change)
+  (
+    Period { first, last: eve, days: before, logged_dates: logged_before },
+    Period { first: change, last, days: after, logged_dates: dates.size - logged_before },
+  )
 }

@@ -66,4 +66,6 @@ test "every date is either used or counted as excluded, in any order of rows" (
   expect after.days.map(day => day.date) == used.filter(date => date.day >= 4)
   expect before.excluded_days() == 3 - used.count(date => date.day <= 3)
   expect after.excluded_days() == 4 - used.count(date => date.day >= 4)
+  expect before.days_without_rows() == logs[..2].count(log => log.measured + log.blank == 0)
+  expect after.days_without_rows() == logs[2..].count(log => log.measured + log.blank == 0)
 }

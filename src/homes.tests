@@ -41,7 +41,8 @@ pub fn Home.noisy_days(self, weather: [Temperature], edit rng: random.Rng) -> Li
 }
 
 pub fn signature_of(days: [Day]) -> Signature {
-  Signature(Period { first: days[0].date, last: days[days.size - 1].date, days }, 10)
+  (first, last) = (days[0].date, days[days.size - 1].date)
+  Signature(Period { first, last, days, logged_dates: days.size }, 10)
 }
 
 pub fn is_near(actual: F64, expected: F64, within: F64 = 1e-6) -> Bool {

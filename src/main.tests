@@ -64,10 +64,11 @@ test "a refused bend is named in a note" with scenarios {
 
 test "excluded days are counted in a note" with scenarios {
   with_tool(() => {
-    expect run_command("short.csv --change 2026-01-04").stdout
-      .contains("Excluded 2 days with more than 2 hours missing: 2 before and 0 after.\n")
+    report = run_command("short.csv --change 2026-01-04").stdout
+    expect report.contains("Excluded 2 days with more than 2 hours missing: 2 before and 0 after. ")
+    expect report.ends_with(" That includes 1 day with no rows at all.\n")
     expect run_command("short.csv --change 2026-01-03 --max-missing 3").stdout
-      .contains("Excluded 1 day with more than 3 hours missing: 0 before and 1 after.\n")
+      .contains("Excluded 1 day with more than 3 hours missing: 0 before and 1 after. ")
   })
 }
 

@@ -17,11 +17,20 @@ pub fn bend_label(bend: Bend, scale: Scale) -> Text {
   "{bend.kind.label} {scale.show(bend.temperature)}"
 }
 
-pub fn exclusion_note(study: Study) -> Text {
+fn exclusion_note(study: Study) -> Text {
   (before, after) = (study.before.period.excluded_days(), study.after.period.excluded_days())
   reason = "more than {study.rules.max_missing.with_noun("hour", "hours")} missing"
   if before + after == 0 { return "No day was excluded: none has {reason}." }
-  "Excluded {day_count(before + after)} with {reason}: {before} before and {after} after."
+
+  note = "Excluded {day_count(before + after)} with {reason}: {before} before and {after} after."
+
+  // A file of two winters leaves out the summer on purpose, which shouldn't read as a faulty meter.
+  absent = study.before.period.days_without_rows() + study.after.period.days_without_rows()
+  if absent == 0 {
+    note
+  } else {
+    "{note} That includes {day_count(absent)} with no rows at all."
+  }
 }
 
 fn refusal_note(name: Str, signature: Signature, study: Study) -> Text? {
