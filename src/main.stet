@@ -12,7 +12,7 @@ import ./study { Rules, Study }
 
 // Finds where a home's heating and cooling begin, and whether a change saved energy.
 data Options {
-  file: cli.FileOrDash,  // hourly CSV with the columns time, kwh, and temp_c or temp_f
+  file: cli.File,  // hourly CSV with the columns time, kwh, and temp_c or temp_f
   change: time.Date,  // the first day of the new control method
   svg: cli.File?,  // save the chart here
   max_missing: days.MissingHours = 2,  // exclude a day that lacks more hours than this
@@ -26,8 +26,8 @@ Options is cli.Cli {
 // Each case holds the message for the user.
 type Failure = bad_data(Text) | bad_option(Text) | read_failed(Text) | write_failed(Text)
 
-fn read_hours(file: cli.FileOrDash) -> readings.Readings {
-  bytes = io.reader_or_stdin(file.path()).read_all() catch e { fail Failure.read_failed("{e}") }
+fn read_hours(file: cli.File) -> readings.Readings {
+  bytes = io.reader(file.path()).read_all() catch e { fail Failure.read_failed("{e}") }
   text = bytes.utf8() else fail Failure.bad_data("the input isn't UTF-8")
   readings.parse(text) catch e {
     fail Failure.bad_data("line {e.line}: {e.problem.message()}")
@@ -47,10 +47,8 @@ fn read_study(options: Options) -> Study {
   }
 }
 
-fn save_chart(findings: Study, chart_file: Path, input: Path?) {
-  if input is some(input_file) and io.is_same_file(input_file, chart_file) {
-    fail Failure.bad_option("--svg names the input file")
-  }
+fn save_chart(findings: Study, chart_file: Path, input: Path) {
+  if io.is_same_file(input, chart_file) { fail Failure.bad_option("--svg names the input file") }
 
   io.save_or_print(chart_file, add => add(chart.svg(findings)))
 }

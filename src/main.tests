@@ -1,5 +1,5 @@
 // These tests run the real main on a simulated machine.
-import server/scenarios { CommandResult, read_file, run_command }
+import server/scenarios { CommandResult, read_file, run_command, write_file }
 import ./homes
 
 // Four days at 5 °C. The second lacks 3 hours, and the third has no rows.
@@ -91,8 +91,8 @@ test "a change outside the data is refused" with scenarios {
 
 test "bad input is named, with its line" with scenarios {
   with_tool(() => {
-    input = "time,kwh,temp_f\n2026-01-31T07:00,1,-999\n"
-    expect run_command("- --change 2026-01-04", input: input) == CommandResult {
+    write_file("bad.csv", "time,kwh,temp_f\n2026-01-31T07:00,1,-999\n")
+    expect run_command("bad.csv --change 2026-01-04") == CommandResult {
       exit_code: 1,
       stderr: "signature: line 2: temp_f must be blank, or a number from -148 to 158\n",
     }
