@@ -1,5 +1,40 @@
 #!/bin/sh
-# Runs the built program, $PROGRAM, in an empty folder.
+# Runs the built program, $PROGRAM, on the made-up home, whose true bends are known.
 set -eu
 
-"$PROGRAM" --help | grep -q usage
+make_home="$(dirname "$0")/../examples/home.py"
+
+# Checks that the report's bends are each within $1 degrees of the truth.
+expect_true_bends() {
+  awk -v within="$1" '
+    BEGIN { split("15.5 21.0 14.0 22.5", truth) }
+    / starts / { off = $4 - truth[++count]; if (off > within || -off > within) wrong = 1 }
+    END { exit wrong || count != 4 }
+  ' report || { cat report; exit 1; }
+}
+
+# The README's example.
+python3 "$make_home" > home.csv
+"$PROGRAM" home.csv --change 2025-07-01 --svg home.svg > report
+expect_true_bends 0.5
+grep -q '^In the same weather, the home used .* less' report
+
+# The chart is well-formed, and has a marker for each of the 730 days that the note doesn't count.
+python3 - <<'END'
+import re
+import xml.etree.ElementTree as tree
+
+chart = tree.parse("home.svg").getroot()
+excluded = int(re.search(r"Excluded (\d+) days", "".join(chart.itertext()))[1])
+markers = [shape for shape in chart if shape.get("class", "").startswith("day ")]
+assert excluded > 0 and len(markers) + excluded == 730, (len(markers), excluded)
+END
+
+# The same rows give the same report backward, and through a pipe.
+{ head -n 1 home.csv; tail -n +2 home.csv | sort -r; } |
+  "$PROGRAM" /dev/stdin --change 2025-07-01 | diff report -
+
+# A century of hours.
+python3 "$make_home" 18250 > century.csv
+"$PROGRAM" century.csv --change 2025-07-01 --svg century.svg > report
+expect_true_bends 0.15
