@@ -18,3 +18,27 @@
 5. Savings come only from temperatures that both periods saw.
 6. Milder weather isn't passed off as a saving.
 7. The chart shows the same days, bends and numbers as the report.
+
+## Other rules that a user would notice
+- A bad row stops the run, and is named by its line. That includes a repeated hour, a time that isn't
+  on the hour, and a file in which only some times have offsets.
+- An hour's energy is from 0 to 1,000,000 kWh, and its temperature from -100 to 70 °C. So markers
+  such as -999 are refused, and so is a net meter's export of solar power.
+- Columns may come in any order and case, and other columns are ignored.
+- A row belongs to the date that's written in it, whatever its offset.
+- When the clocks change, the 23-hour day has one missing hour, and both it and the 25-hour day are
+  scaled to 24 hours.
+- A date with no rows, between the file's first date and its last, counts as excluded.
+- A period with no complete day is an error. Too little shared weather isn't: the report and the
+  chart say that there's no estimate.
+- A bend is placed where it fits best, and is refused if too few days lie beyond it. It isn't moved
+  to where there are enough. A note names a line that lost only for that reason.
+- A day that's exactly at a bend is on neither side.
+- Two bends also need `--min-days` days between them. Otherwise one bend, from heating straight to
+  cooling, may stand in for both.
+- Heating and cooling only add energy, so no line has a bend beyond which it falls.
+- A shape other than flat is only tried with 3 days for each number that it fits, so two bends
+  need 15.
+- A line is fitted to all of its period's days, including those that the comparison leaves out.
+- A difference of 0.05 kWh a day or less is never called a clear change.
+- The chart replaces a file of the same name, unless that's the input.
