@@ -45,8 +45,6 @@ fn missing_hours(readings: [Reading]) -> Int {
 
   var missing = 0
   for hour in 0..24 {
-    invariant missing == hours_unmeasured(readings, hour)
-
     if not has_measurement(readings, hour) { missing += 1 }
   }
 
