@@ -1,15 +1,5 @@
 import ./days { Day }
-import ./homes { Home, days_of, hourly_csv, nth_date, retrofit_days, spread }
-import ./readings
-import ./study { Rules }
-
-// The days are given consecutive dates, and the change comes between the two lists.
-fn study_of(before: [Day], after: [Day]) -> Study {
-  var days = before + after
-  for index in 0..days.size { days[index].date = nth_date(index) }
-  rules = Rules { change: nth_date(before.size), max_missing: 2, min_days: 10 }
-  Study(readings.parse(hourly_csv(days)), rules)
-}
+import ./homes { Home, days_of, retrofit_days, spread, study_of }
 
 fn retrofit() -> Study { study_of(retrofit_days()[..60], retrofit_days()[60..]) }
 

@@ -17,7 +17,7 @@ const strong_evidence = 6.0
 // has the least error of all that were tried, and is only used to judge how sure `line` is.
 pub data Fit { line: Line, refused: Line?, closest: Line }
 
-spec fn every_bend_has_days(line: Line, days: [Day], min_days: Int) -> Bool {
+pub spec fn every_bend_has_days(line: Line, days: [Day], min_days: Int) -> Bool {
   every bend in line.bends() {
     days.count(day => day.temperature < bend.temperature) >= min_days
       and days.count(day => day.temperature > bend.temperature) >= min_days
@@ -106,5 +106,8 @@ fn choose(days: [Day], min_days: MinDays) -> Fit {
 pub data Signature { period: Period, fit: Fit }
 
 pub fn Signature.new(period: Period, min_days: MinDays) -> Signature {
+  claim identical(result.period, period)
+  claim every_bend_has_days(result.fit.line, period.days, min_days)
+
   Signature { period, fit: choose(period.days, min_days) }
 }

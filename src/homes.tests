@@ -2,8 +2,10 @@
 import random
 import time
 import ./days { Day, Period }
-import ./fit { Signature }
-import ./units { Temperature, as_float }
+import ./fit { MinDays, Signature }
+import ./readings
+import ./study { Rules, Study }
+import ./units { Scale, Temperature, as_float }
 
 // It heats below 15 °C and cools above 22 °C, by these kWh for each degree.
 pub data Home { base: F64 = 10.0, heating: F64 = 0.0, cooling: F64 = 0.0 }
@@ -59,6 +61,19 @@ pub fn hourly_csv(days: [Day], column: Str = "temp_c") -> Text {
   }
 
   text
+}
+
+// The days are given consecutive dates, and the change comes between the two lists.
+pub fn study_of(
+  before: [Day],
+  after: [Day],
+  scale: Scale = :celsius,
+  min_days: MinDays = 10,
+) -> Study {
+  var days = before + after
+  for index in 0..days.size { days[index].date = nth_date(index) }
+  rules = Rules { change: nth_date(before.size), max_missing: 2, min_days }
+  Study(readings.parse(hourly_csv(days, scale.column)), rules)
 }
 
 // The change is on 2025-03-02. It cuts the heating by a quarter, and the weather is 4 °C milder.

@@ -1,22 +1,47 @@
 // Everything that the report and the chart show. Both read it from here, so they can't disagree.
 import time
 import ./days { MissingHours }
-import ./fit { MinDays, Signature }
+import ./fit { MinDays, Signature, every_bend_has_days }
+import ./overlap { saw }
 import ./readings { Readings }
 import ./savings { Comparison }
-import ./units { Scale }
+import ./units { Scale, Temperature }
 
 pub data Rules { change: time.Date, max_missing: MissingHours, min_days: MinDays }
 
-pub data Study {
-  scale: Scale,
-  rules: Rules,
-  before: Signature,
-  after: Signature,
-  comparison: Comparison,
+// This repeats `Scale.reach` on purpose, so that a slip in that table can't change the claims too.
+spec fn one_celsius_degree(scale: Scale) -> Temperature {
+  match scale {
+    :celsius => 1.0
+    :fahrenheit => 1.8
+  }
 }
 
+pub type Study {
+  pub readonly scale: Scale,
+  pub readonly rules: Rules,
+  pub readonly before: Signature,
+  pub readonly after: Signature,
+  pub readonly comparison: Comparison,
+}
+  // No bend lacks days, in either period.
+  claim every_bend_has_days(@before.fit.line, @before.period.days, @rules.min_days)
+  claim every_bend_has_days(@after.fit.line, @after.period.days, @rules.min_days)
+
+  // Nothing is compared at a temperature that either period didn't see.
+  claim every temperature in @comparison.weather {
+    saw(@before.period.days, temperature, one_celsius_degree(@scale))
+      and saw(@after.period.days, temperature, one_celsius_degree(@scale))
+  }
+
+  // There's an estimate exactly when each period has enough days in that weather.
+  claim (@comparison.estimate is not none)
+    == (@comparison.overlap.before.size >= @rules.min_days
+      and @comparison.overlap.after.size >= @rules.min_days)
+
 pub fn Study.new(readings: Readings, rules: Rules) -> Study {
+  claim if succeeds { result.scale == readings.scale and result.rules == rules }
+
   (earlier, later) = days.split(readings.hours, rules.change, rules.max_missing)
   before = Signature(earlier, rules.min_days)
   after = Signature(later, rules.min_days)
