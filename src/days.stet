@@ -9,6 +9,8 @@ pub type MissingHours = Int where 0 <= it <= 23
 pub data Day { date: time.Date, temperature: Temperature, kwh: F64 }
 
 pub fn temperature_span(days: [Day]) -> Span {
+  claim every day in days { result.low <= day.temperature <= result.high }
+
   temperatures = days.map(day => day.temperature)
   Span {
     low: temperatures.min() else panic("a period has a day"),

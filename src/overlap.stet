@@ -12,6 +12,11 @@ pub spec fn saw(days: [Day], temperature: Temperature, reach: Temperature) -> Bo
     })
 }
 
+// The temperature of each of `days` that the other period saw too, in order.
+pub spec fn seen_by(days: [Day], other: [Day], reach: Temperature) -> [Temperature] {
+  days.map(day => day.temperature).filter(temperature => saw(other, temperature, reach))
+}
+
 fn has_seen(days: [Day], temperature: Temperature, reach: Temperature) -> Bool {
   claim result == saw(days, temperature, reach)
 
@@ -38,8 +43,58 @@ fn unbroken_spans(rising: [Temperature]) -> List<Span> {
   spans
 }
 
+// Returns each tenth of a degree that both periods saw, from the coldest.
+fn shared_temperatures(before: [Day], after: [Day], reach: Temperature) -> List<Temperature> {
+  claim every temperature in result {
+    saw(before, temperature, reach) and saw(after, temperature, reach)
+  }
+
+  claim every temperature: Temperature {
+    if saw(before, temperature, reach) and saw(after, temperature, reach) {
+      result.has(temperature)
+    }
+  }
+
+  span = temperature_span(before)
+  steps = span.steps()
+  prove every temperature: Temperature {
+    if saw(before, temperature, reach) { span.has(temperature) }
+  }
+
+  prove every temperature: Temperature {
+    if saw(before, temperature, reach) { steps.has(temperature) }
+  }
+
+  steps.filter(temperature => {
+    has_seen(before, temperature, reach) and has_seen(after, temperature, reach)
+  })
+}
+
 fn temperatures_among(days: [Day], shared: [Temperature]) -> List<Temperature> {
   days.map(day => day.temperature).filter(temperature => shared.has(temperature))
+}
+
+// A period saw each of its own days, so only the other period decides whether one is shared.
+proof fn keeps_shared_days(days: [Day], other: [Day], shared: [Temperature], reach: Temperature) {
+  require every temperature in shared { saw(other, temperature, reach) }
+  require every day in days {
+    if saw(days, day.temperature, reach) and saw(other, day.temperature, reach) {
+      shared.has(day.temperature)
+    }
+  }
+
+  claim days.map(day => day.temperature).filter(temperature => shared.has(temperature))
+    == seen_by(days, other, reach)
+
+  prove every day in days {
+    shared.has(day.temperature) == saw(other, day.temperature, reach)
+  }
+
+  filter_same(
+    days.map(day => day.temperature),
+    temperature => shared.has(temperature),
+    temperature => saw(other, temperature, reach),
+  )
 }
 
 pub fn find(before: [Day], after: [Day], reach: Temperature) -> Overlap {
@@ -47,10 +102,13 @@ pub fn find(before: [Day], after: [Day], reach: Temperature) -> Overlap {
     saw(before, temperature, reach) and saw(after, temperature, reach)
   }
 
-  shared = temperature_span(before).steps().filter(temperature => {
-    has_seen(before, temperature, reach) and has_seen(after, temperature, reach)
-  })
+  // No shared day is left out, or taken twice.
+  claim result.before == seen_by(before, after, reach)
+  claim result.after == seen_by(after, before, reach)
 
+  shared = shared_temperatures(before, after, reach)
+  proof keeps_shared_days(before, after, shared, reach)
+  proof keeps_shared_days(after, before, shared, reach)
   Overlap {
     spans: unbroken_spans(shared),
     before: temperatures_among(before, shared),

@@ -1,7 +1,7 @@
 // Compares the two periods by running the same days of weather through both lines.
 import ./fit { MinDays, Signature }
 import ./margin
-import ./overlap { Overlap, saw }
+import ./overlap { Overlap, saw, seen_by }
 import ./units { Temperature }
 
 // Each period's kWh a day, in the same weather, and the 95% margin on their difference.
@@ -31,6 +31,15 @@ pub fn compare(
 ) -> Comparison {
   claim every temperature in result.weather {
     saw(before.period.days, temperature, reach) and saw(after.period.days, temperature, reach)
+  }
+
+  claim result.overlap.before == seen_by(before.period.days, after.period.days, reach)
+  claim result.overlap.after == seen_by(after.period.days, before.period.days, reach)
+  claim result.weather == result.overlap.before + result.overlap.after
+  claim if result.estimate is some(estimate) {
+    identical(estimate.before, before.fit.line.mean_kwh(result.weather))
+      and identical(estimate.after, after.fit.line.mean_kwh(result.weather))
+      and identical(estimate.margin, margin.of_saving(before, after, result.weather))
   }
 
   claim (result.estimate is not none)

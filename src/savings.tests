@@ -27,6 +27,14 @@ test "a real saving shows, even through a harder winter" {
   expect is_near(saving_of(after, before), -0.5 * 232.5 / 41.0)
 }
 
+test "each shared day counts once, whichever period it's from" {
+  // The saving is 5 kWh at 5 °C, and 2.5 kWh at 10 °C. There are 40 days of one, and 30 of the
+  // other.
+  before = Home { heating: 2.0 }.exact_days(List.filled(30, 5.0) + List.filled(10, 10.0))
+  after = Home { heating: 1.5 }.exact_days(List.filled(10, 5.0) + List.filled(20, 10.0))
+  expect is_near(saving_of(before, after), (40.0 * 5.0 + 30.0 * 2.5) / 70.0)
+}
+
 test "heat that only one period saw adds nothing to the saving" {
   before = Home { heating: 2.0, cooling: 5.0 }.exact_days(spread(0.0, 35.0, 71))
   expect is_near(saving_of(before, Home { heating: 2.0 }.exact_days(mild_winter)), 0.0)

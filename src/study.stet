@@ -2,7 +2,7 @@
 import time
 import ./days { MissingHours }
 import ./fit { MinDays, Signature, every_bend_has_days }
-import ./overlap { saw }
+import ./overlap { saw, seen_by }
 import ./readings { Readings }
 import ./savings { Comparison }
 import ./units { Scale, Temperature }
@@ -32,6 +32,19 @@ pub type Study {
   claim every temperature in @comparison.weather {
     saw(@before.period.days, temperature, one_celsius_degree(@scale))
       and saw(@after.period.days, temperature, one_celsius_degree(@scale))
+  }
+
+  // The weather has each day, from either period, whose temperature the other saw.
+  claim @comparison.overlap.before
+    == seen_by(@before.period.days, @after.period.days, one_celsius_degree(@scale))
+  claim @comparison.overlap.after
+    == seen_by(@after.period.days, @before.period.days, one_celsius_degree(@scale))
+  claim @comparison.weather == @comparison.overlap.before + @comparison.overlap.after
+
+  // Each period's own line is averaged over all of that weather, and nothing else.
+  claim if @comparison.estimate is some(estimate) {
+    identical(estimate.before, @before.fit.line.mean_kwh(@comparison.weather))
+      and identical(estimate.after, @after.fit.line.mean_kwh(@comparison.weather))
   }
 
   // There's an estimate exactly when each period has enough days in that weather.
