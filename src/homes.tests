@@ -42,6 +42,16 @@ pub fn Home.noisy_days(self, weather: [Temperature], edit rng: random.Rng) -> Li
   days_of(weather, temperature => @kwh(temperature) + 1.5 * rng.normal())
 }
 
+// Returns 40 days at 5 °C, which are in turn 4 kWh above and below `mean`. The difference between
+// two such periods has a margin of 2.02 × 4 × √(2 / 38), or 1.86 kWh.
+pub fn scattered_days(mean: F64) -> List<Day> {
+  List.filled_by(40, index => Day {
+    date: nth_date(index),
+    temperature: 5.0,
+    kwh: if index % 2 == 0 { mean + 4.0 } else { mean - 4.0 },
+  })
+}
+
 pub fn signature_of(days: [Day]) -> Signature {
   (first, last) = (days[0].date, days[days.size - 1].date)
   Signature(Period { first, last, days, logged_dates: days.size }, 10)

@@ -89,6 +89,10 @@ fn change_fact(name: Str, before: F64, after: F64) -> Text {
 }
 
 pub fn verdict(study: Study) -> Text {
+  // A change is announced exactly when it's clear.
+  claim result.starts_with("In the same weather, the home used ")
+    == (study.comparison.estimate is some(estimate) and estimate.is_clear())
+
   estimate = study.comparison.estimate else return "No estimate: too little weather in common"
   if not estimate.is_clear() {
     return "In the same weather, there's no clear change in energy use"

@@ -10,7 +10,11 @@ pub data Estimate { before: F64, after: F64, margin: F64 }
 pub fn Estimate.saving(self) -> F64 { @before - @after }
 
 // A difference that would print as 0.0 isn't a finding, however small its margin is.
-pub fn Estimate.is_clear(self) -> Bool { @saving().abs() > max(@margin, 0.05) }
+pub fn Estimate.is_clear(self) -> Bool {
+  claim result == ((@before - @after).abs() > @margin and (@before - @after).abs() > 0.05)
+
+  @saving().abs() > max(@margin, 0.05)
+}
 
 // `weather` has the temperature of each day, from either period, that the estimate covers.
 pub data Comparison { overlap: Overlap, weather: List<Temperature>, estimate: Estimate? }

@@ -96,3 +96,10 @@ test "an unchanged home seldom shows a change" {
 test "a cut of a fifth in heating is nearly always found" {
   expect clear_changes(Home { heating: 2.0 }, Home { heating: 1.6 }, 120, 2.0) >= 95
 }
+
+test "a difference has to exceed both its margin and 0.05 kWh" {
+  (difference, margin, is_clear) =
+    each((2.0, 1.9, true), (2.0, 2.0, false), (0.06, 0.0, true), (0.05, 0.0, false))
+  expect Estimate { before: difference, after: 0.0, margin }.is_clear() == is_clear
+  expect Estimate { before: 0.0, after: difference, margin }.is_clear() == is_clear
+}

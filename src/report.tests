@@ -1,0 +1,65 @@
+import ./homes { Home, scattered_days, spread, study_of }
+
+test change_text {
+  20.0, 15.0 => "5.0 kWh a day less (25.0%)"
+  20.0, 25.0 => "5.0 kWh a day more (25.0%)"
+  20.0, 0.0  => "20.0 kWh a day less (100.0%)"
+  0.1, 0.3   => "0.2 kWh a day more (200.0%)"
+  0.04, 3.04 => "3.0 kWh a day more"
+  0.0, 3.0   => "3.0 kWh a day more"
+}
+
+test interval_text {
+  Estimate { before: 20.0, after: 17.0, margin: 0.5 }  => "2.5 to 3.5 kWh a day"
+  Estimate { before: 17.0, after: 20.0, margin: 0.5 }  => "-3.5 to -2.5 kWh a day"
+  Estimate { before: 20.0, after: 19.0, margin: 1.02 } => "0.0 to 2.0 kWh a day"
+}
+
+test "a change is only announced beyond its margin, and in its own direction" {
+  (kwh, finding, interval) = each(
+    (18.0, "the home used 2.0 kWh a day less (10.0%)", "0.1 to 3.9"),
+    (18.2, "there's no clear change in energy use", "-0.1 to 3.7"),
+    (21.8, "there's no clear change in energy use", "-3.7 to 0.1"),
+    (22.0, "the home used 2.0 kWh a day more (10.0%)", "-3.9 to -0.1"),
+  )
+  report = text(study_of(scattered_days(20.0), scattered_days(kwh)))
+  expect report.starts_with("In the same weather, {finding}\n")
+  expect report.contains("\n  saving, with about 95% confidence: {interval} kWh a day\n")
+}
+
+test "the verdict follows the same weather, and not the meter" {
+  (heating, finding) = each(
+    (2.0, "there's no clear change in energy use"),
+    (2.2, "the home used 2.0 kWh a day more (6.7%)"),
+  )
+  hard_winter = Home { heating: 2.0 }.exact_days(spread(-10.0, 10.0, 41))
+  report = text(study_of(hard_winter, Home { heating }.exact_days(spread(0.0, 10.0, 21))))
+  expect report.starts_with("In the same weather, {finding}\n")
+  expect report.contains("\n  days in that weather: 21 before and 21 after\n")
+  expect report.lines()
+    .any(line => line.starts_with("  as metered: from 40.0") and line.contains("less"))
+}
+
+test "a Fahrenheit report is in °F throughout" {
+  before = Home { heating: 2.0 }.exact_days(spread(0.0, 10.0, 11))
+  expect text(study_of(before, scattered_days(20.0), :fahrenheit)) == """
+    No estimate: too little weather in common
+      both periods saw: 5.0 °F
+      days in that weather: 1 before and 40 after
+      as metered: from 30.0 to 20.0, which is 10.0 kWh a day less (33.3%)
+      same weather: needs 10 days from each period
+
+    Before: 2025-01-01 to 2025-01-11, 11 days at 0.0 to 10.0 °F
+      shape: sloped, with no bend
+      2.00 kWh a day more for each °F colder
+      a typical day is 0.0 kWh off the line
+
+    After: 2025-01-12 to 2025-02-20, 40 days at 5.0 °F
+      shape: flat
+      base load: 20.0 kWh a day
+      a typical day is 4.0 kWh off the line
+
+    No day was excluded: none has more than 2 hours missing.
+
+    """
+}
