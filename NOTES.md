@@ -36,6 +36,12 @@
 - A day that's exactly at a bend is on neither side.
 - Two bends also need `--min-days` days between them. Otherwise one bend, from heating straight to
   cooling, may stand in for both.
+- That one bend isn't tried if the closest two-bend line has too few days beyond either of its
+  bends. So a few hot or cold days give a note on a refused line, and not a turn from heating to
+  cooling.
+- A typical error of up to 0.5% of the period's mean daily energy, plus 0.001 kWh, is too small to
+  count. A line earns no slope or bend by fitting more closely than that.
+- Of two adequate lines that are equally simple, the closer is taken.
 - Heating and cooling only add energy, so no line has a bend beyond which it falls.
 - A shape other than flat is only tried with 3 days for each number that it fits, so two bends
   need 15.

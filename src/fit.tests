@@ -83,3 +83,79 @@ test "a line is only said to be refused if it does lack days" {
     expect not (has_days_around_bends(line, days, 10) and has_days_between_bends(line, days, 10))
   }
 }
+
+// Returns `count` days, shared evenly among the points. Half are `scatter` kWh above their point,
+// and half below.
+fn days_around(points: [(Temperature, F64)], count: Int, scatter: F64) -> List<Day> {
+  points.flat_map(((temperature, kwh)) => {
+    half = List.filled(count / points.size / 2, temperature)
+    days_of(half, _ => kwh + scatter) + days_of(half, _ => kwh - scatter)
+  })
+}
+
+// With a scatter of 1 kWh, a line that also misses the points by m has a variance of 1 + m². The
+// evidence for one more parameter that fits them is then n ln(1 + m²) - ln n. This solves for m.
+fn miss_worth(evidence: F64, count: Int) -> F64 {
+  (((evidence + F64(count).ln()) / F64(count)).exp() - 1.0).sqrt()
+}
+
+test "a slope is earned by evidence above 6, however many days there are" {
+  count = each(24, 360)
+  (evidence, shape) = each((5.9, Shape.flat), (6.1, Shape.sloped))
+  miss = miss_worth(evidence, count)
+  days = days_around([(0.0, 10.0 + miss), (10.0, 10.0 - miss)], count, 1.0)
+  expect choose(days, 10).line.shape == shape
+}
+
+test "a bend is earned by evidence above 6, however many days there are" {
+  count = each(60, 360)
+  (evidence, shape) = each((5.9, Shape.sloped), (6.1, Shape.heating))
+
+  // These points bend at 15 °C, and a straight line misses them by `rise` / √18.
+  rise = miss_worth(evidence, count) * 18.0.sqrt()
+  days = days_around([(0.0, 10.0 + 3.0 * rise), (10.0, 10.0 + rise), (20.0, 10.0)], count, 1.0)
+  expect choose(days, 10).line.shape == shape
+  expect choose(days, 10).refused is none
+}
+
+test "an error of 0.5% of the mean, plus 0.001 kWh, is too small to count" {
+  (mean, negligible) = each((100.0, 0.501), (0.02, 0.0011))
+  (share, shape) = each((1.0, Shape.flat), (1.03, Shape.sloped))
+  miss = share * negligible
+  expect choose(days_around([(0.0, mean + miss), (10.0, mean - miss)], 400, 0.0), 10).line.shape
+    == shape
+}
+
+test "of two adequate lines that are equally simple, the closer wins" {
+  days = days_around([(5.0, 10.0)], 20, 1.0)
+  (closer, farther) = (Line { shape: :flat, base: 10.0 }, Line { shape: :flat, base: 10.1 })
+  expect simplest_adequate(each([closer, farther], [farther, closer]), days) == closer
+}
+
+test "a changeover doesn't stand in for two bends when either ramp is short" {
+  (shape, weather) = each(
+    (Shape.heating, spread(-5.0, 21.0, 200) + spread(26.0, 34.0, 9)),
+    (Shape.cooling, spread(0.0, 8.0, 9) + spread(16.0, 40.0, 200)),
+  )
+  days = Home { heating: 2.0, cooling: 4.0 }.exact_days(weather)
+  fit = choose(days, 10)
+  expect fit.line.shape == shape
+  expect fit.refused?.shape == :heating_and_cooling
+
+  // It has its days, and would otherwise have won.
+  supported = supported_lines(least_squares.closest_lines(days), days, 10)
+  expect simplest_adequate(supported, days).shape == :changeover
+}
+
+test "a shape is tried from 3 days for each number that it fits" {
+  (shape, needed) = each(
+    (Shape.sloped, 6),
+    (Shape.heating, 9),
+    (Shape.cooling, 9),
+    (Shape.changeover, 12),
+    (Shape.heating_and_cooling, 15),
+  )
+  count = each(needed - 1, needed)
+  days = Home { heating: 2.0, cooling: 3.0 }.exact_days(spread(8.0, 29.0, count))
+  expect lines_to_try(days, 3).any(line => line.shape == shape) == (count == needed)
+}
