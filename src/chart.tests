@@ -1,5 +1,6 @@
+import random
 import ./days { Day }
-import ./homes { Home, days_of, retrofit_days, spread, study_of }
+import ./homes { Home, days_of, is_near, retrofit_days, scattered_days, spread, study_of }
 
 fn retrofit() -> Study { study_of(retrofit_days()[..60], retrofit_days()[60..]) }
 
@@ -99,4 +100,161 @@ test "a winter and a summer aren't compared" {
     svg(study_of(home.exact_days(spread(-5.0, 10.0, 30)), home.exact_days(spread(18.0, 30.0, 30))))
   expect chart.contains(">No estimate: too little weather in common<")
   expect not chart.contains("class='gap'") and not chart.contains("class='blank shared'")
+}
+
+// The tests below read the SVG itself, which has one element on each line.
+fn elements(chart: Str, class: Str) -> List<Str> {
+  chart.lines().filter(element => element.contains(" class='{class}'"))
+}
+
+fn between(whole: Str, opening: Str, closing: Str) -> Text {
+  rest = whole.cut_text(opening).1 else panic("no {opening} in {whole}")
+  rest.cut_text(closing).0
+}
+
+fn wording(element: Str) -> Text { between(element, ">", "<").replace("&#39;", "'") }
+fn number(digits: Str) -> F64 { digits.to_float() else panic("{digits} isn't a number") }
+fn attribute(element: Str, name: Str) -> F64 { number(between(element, " {name}='", "'")) }
+
+fn points_of(element: Str) -> List<Point> {
+  if element.starts_with("<circle") {
+    return [Point { x: attribute(element, "cx"), y: attribute(element, "cy") }]
+  }
+
+  between(element, " points='", "'").split(' ').map(pair => {
+    (x, some(y)) = pair.cut(',') else panic("a point has two numbers")
+    Point { x: number(x), y: number(y) }
+  })
+}
+
+fn center_of(element: Str) -> Point {
+  points = points_of(element)
+  count = F64(points.size)
+  Point { x: points.sum(point => point.x) / count, y: points.sum(point => point.y) / count }
+}
+
+// Finds a value's pixel as a reader would, from the first and last labels on its axis.
+fn pixel_by_labels(labels: [Str], coordinate: Str, value: F64) -> F64 {
+  (first, last) = (labels[0], labels[labels.size - 1])
+  (low, high) = (number(wording(first)), number(wording(last)))
+  share = (value - low) / (high - low)
+  attribute(first, coordinate) * (1.0 - share) + attribute(last, coordinate) * share
+}
+
+fn expect_drawn_at(chart: Str, points: [Point], values: [(Temperature, F64)]) {
+  (x_labels, y_labels) = (elements(chart, "quiet middle"), elements(chart, "quiet end"))
+  expect points.size == values.size
+
+  // Every pixel is rounded to a tenth, and an energy's label sits 4 pixels below its grid line.
+  for index, (temperature, kwh) in values {
+    expect is_near(points[index].x, pixel_by_labels(x_labels, "x", as_float(temperature)), 0.2)
+    expect is_near(points[index].y, pixel_by_labels(y_labels, "y", kwh) - 4.0, 0.2)
+  }
+}
+
+// Any kind of home, in anything from one day to a whole season.
+fn random_days(edit rng: random.Rng) -> List<Day> {
+  home = Home { base: 20.0, heating: F64(rng.below(3)), cooling: F64(rng.below(3)) }
+  (low, high) = (Temperature.units(rng.below(200) - 50), Temperature.units(150 + rng.below(200)))
+  home.noisy_days(spread(low, high, 2 + rng.below(60))[1..], edit rng)
+}
+
+fn random_study(seed: u32) -> Study {
+  var rng = random.new(seed)
+  before = random_days(edit rng)
+  after = random_days(edit rng)
+  study_of(before, after, if rng.below(2) == 0 { :celsius } else { :fahrenheit }, 3 + rng.below(10))
+}
+
+test "each day, bend and line is where the axes' labels put it" (seed: u32) {
+  study = random_study(seed)
+  chart = svg(study)
+  for (name, signature) in [("before", study.before), ("after", study.after)] {
+    (line, days) = (signature.fit.line, signature.period.days)
+    markers = elements(chart, "day {name}").map(center_of)
+    expect_drawn_at(chart, markers, days.map(day => (day.temperature, day.kwh)))
+
+    span = temperature_span(days)
+    corners = ([span.low] + line.bends().map(bend => bend.temperature) + [span.high]).map(
+      temperature => (temperature, line.kwh_at(temperature))
+    )
+    expect_drawn_at(
+      chart,
+      elements(chart, "bend {name}").map(center_of),
+      corners[1..corners.size - 1],
+    )
+    [_, fitted] = elements(chart, "fit {name}") else panic("there's a legend, and then the line")
+    expect_drawn_at(chart, points_of(fitted), corners)
+  }
+}
+
+test "the chart says what the printed report does" (seed: u32) {
+  study = random_study(seed)
+  (chart, printed) = (svg(study), report.text(study))
+  [comparison, before, after, notes] =
+    printed.split_text("\n\n").list() else panic("a report has four paragraphs")
+  expect elements(chart, "title").map(wording) == [comparison.lines()[0]]
+  footer = elements(chart, "quiet").filter(element => attribute(element, "y") > plot_bottom)
+  expect footer.map(wording).join("\n") == notes.trim_end()
+
+  for (title, paragraph) in [("Before", before), ("After", after)] {
+    expect chart.contains(">{paragraph.cut_text(" at ").0}<")
+    bends = paragraph.lines().filter(fact => fact.contains(" starts ") or fact.contains(" turns "))
+    labels = if bends.is_empty() {
+      [between(paragraph, "shape: ", "\n")]
+    } else {
+      bends.map(fact => "{fact.trim()}")
+    }
+
+    expect elements(chart, "label {title.lower_ascii()}").map(wording)
+      == labels.map(label => "{title}: {label}")
+  }
+
+  // Each change is a pair of bars, with their difference below.
+  all_wording = chart.lines().filter(element => element.starts_with("<text")).map(wording).join("|")
+  changes = comparison.lines().filter(fact => fact.contains(", which is "))
+  bars = all_wording.split_text("|Before|").list()[1..]
+  expect bars.size == changes.size
+  for index, fact in changes {
+    (from, to) = (between(fact, "from ", " "), between(fact, " to ", ","))
+    expect bars[index].starts_with("{from}|After|{to}|{between(fact, "which is ", "\n")}|")
+  }
+
+  [subheading] = elements(chart, "subtitle quiet").map(wording) else panic("there's one subtitle")
+  expect subheading
+    == if comparison.starts_with("No estimate") {
+      "Days at temperatures that both periods saw: {between(comparison, "that weather: ", "\n")}."
+    } else {
+      "With about 95% confidence, the saving is {between(comparison, "confidence: ", "\n")}."
+    }
+}
+
+test "each period's refused line has a note, which is on the page" {
+  home = Home { heating: 2.0, cooling: 4.0 }
+  before = home.exact_days(spread(0.0, 14.0, 30) + spread(16.0, 21.0, 6))
+  after = home.exact_days(spread(0.0, 21.0, 60) + spread(26.0, 34.0, 6))
+  chart = svg(study_of(before, after))
+  notes = elements(chart, "quiet").filter(element => element.contains("refused"))
+  expect notes.map(wording) == [
+    "Before: a line that bends at 15.0 °C was refused, as it needs 10 days on each side.",
+    "After: a line that bends at 15.0 °C and 22.0 °C was refused, as it needs 10 days on each side and between.",
+  ]
+  expect attribute(notes[0], "y") + 13.0 <= attribute(notes[1], "y")
+  expect attribute(notes[1], "y") < number(between(chart, ` height="`, `"`))
+}
+
+test "a saving inside its margin isn't the chart's title" {
+  chart = svg(study_of(scattered_days(20.0), scattered_days(19.0)))
+  expect elements(chart, "title").map(wording)
+    == ["In the same weather, there's no clear change in energy use"]
+  expect chart.contains(">With about 95% confidence, the saving is -0.9 to 2.9 kWh a day.<")
+}
+
+test "the panel's four bars share one scale" {
+  // The meter has 40 and 24 kWh, and the same weather has 30 and 24.
+  before = Home { heating: 2.0 }.exact_days(spread(-10.0, 10.0, 41))
+  chart = svg(study_of(before, Home { heating: 1.4 }.exact_days(spread(0.0, 10.0, 11))))
+  bars = chart.lines().filter(element => element.starts_with("<rect class='key "))
+  expect bars.map(bar => attribute(bar, "width")) == [130.0, 78.0, 97.5, 78.0]
+  expect chart.contains(">Both lines, over the same 32 days<")
 }
