@@ -17,11 +17,39 @@ const strong_evidence = 6.0
 // has the least error of all that were tried, and is only used to judge how sure `line` is.
 pub data Fit { line: Line, refused: Line?, closest: Line }
 
-pub spec fn every_bend_has_days(line: Line, days: [Day], min_days: Int) -> Bool {
-  every bend in line.bends() {
-    days.count(day => day.temperature < bend.temperature) >= min_days
-      and days.count(day => day.temperature > bend.temperature) >= min_days
+spec fn fewest_on_a_side(temperature: Temperature, days: [Day]) -> Int {
+  min(
+    days.count(day => day.temperature < temperature),
+    days.count(day => day.temperature > temperature),
+  )
+}
+
+spec fn every_bend_has_days(line: Line, days: [Day], min_days: Int) -> Bool {
+  every bend in line.bends() { fewest_on_a_side(bend.temperature, days) >= min_days }
+}
+
+// This reads the ramps, so it also covers a corner that `Line.bends` failed to list. A ramp that
+// starts at the edge of the days makes no corner among them.
+spec fn every_corner_has_days(line: Line, days: [Day], min_days: Int) -> Bool {
+  every corner: Temperature {
+    if line.starts_ramp_at(corner) and fewest_on_a_side(corner, days) > 0 {
+      fewest_on_a_side(corner, days) >= min_days
+    }
   }
+}
+
+spec fn bends_are_apart(line: Line, days: [Day], min_days: Int) -> Bool {
+  if line.bends() is [cold, hot] {
+    days.count(day => cold.temperature < day.temperature < hot.temperature) >= min_days
+  } else {
+    true
+  }
+}
+
+pub spec fn is_supported(line: Line, days: [Day], min_days: Int) -> Bool {
+  every_bend_has_days(line, days, min_days)
+    and every_corner_has_days(line, days, min_days)
+    and bends_are_apart(line, days, min_days)
 }
 
 // A day that's exactly at the bend is on neither side.
@@ -47,6 +75,7 @@ fn has_days_between_bends(line: Line, days: [Day], min_days: MinDays) -> Bool {
 // there are enough would let a few hot days put a bend at the nearest allowed temperature.
 fn supported_lines(lines: [Line], days: [Day], min_days: MinDays) -> List<Line> {
   claim every line in result { every_bend_has_days(line, days, min_days) }
+  claim every line in result { bends_are_apart(line, days, min_days) }
 
   lines.filter(line => {
     has_days_around_bends(line, days, min_days) and has_days_between_bends(line, days, min_days)
@@ -54,6 +83,8 @@ fn supported_lines(lines: [Line], days: [Day], min_days: MinDays) -> List<Line> 
 }
 
 fn lines_to_try(days: [Day], min_days: MinDays) -> List<Line> {
+  claim every line in result { line.is_true_to_shape(days) }
+
   lines = least_squares.closest_lines(days).filter(line => {
     line.shape is :flat or line.shape.parameters * days_per_parameter <= days.size
   })
@@ -88,8 +119,15 @@ fn simplest_adequate(lines: [Line], days: [Day]) -> Line {
     else panic("the best line is adequate")
 }
 
+proof fn no_corner_is_hidden(line: Line, days: [Day], min_days: Int) {
+  require line.is_true_to_shape(days), every_bend_has_days(line, days, min_days)
+  claim every_corner_has_days(line, days, min_days)
+}
+
 fn choose(days: [Day], min_days: MinDays) -> Fit {
-  claim every_bend_has_days(result.line, days, min_days)
+  claim is_supported(result.line, days, min_days) by {
+    no_corner_is_hidden(result.line, days, min_days)
+  }
 
   lines = lines_to_try(days, min_days)
   supported = supported_lines(lines, days, min_days)
@@ -107,7 +145,7 @@ pub data Signature { period: Period, fit: Fit }
 
 pub fn Signature.new(period: Period, min_days: MinDays) -> Signature {
   claim identical(result.period, period)
-  claim every_bend_has_days(result.fit.line, period.days, min_days)
+  claim is_supported(result.fit.line, period.days, min_days)
 
   Signature { period, fit: choose(period.days, min_days) }
 }

@@ -28,8 +28,15 @@ data Candidate { line: Line, gain: F64 }
 // `below` and `above` have an entry for each tenth of a degree, from the coldest day to the
 // warmest.
 type Search { day_count: F64, mean_kwh: F64, below: List<Sums>, above: List<Sums> }
+  claim @below.size == @above.size
+  claim every at, cold in @below { cold.start == @above[at].start }
 
 fn Search.new(days: [Day]) -> Search {
+  claim every day in days {
+    result.below.size > 0
+      and result.above[0].start <= day.temperature <= result.below[result.below.size - 1].start
+  }
+
   starts = temperature_span(days).steps()
   kwh = mean_kwh(days)
   Search {
@@ -87,6 +94,16 @@ fn keep_better(edit best: Candidate?, offered: Candidate?) {
 }
 
 fn Search.closest(self, shape: Shape) -> Line? {
+  claim if result is some(line) {
+    match line.shape {
+      :sloped => @below.size > 0
+        and (if line.heating is some(ramp) { ramp.start == @below[@below.size - 1].start })
+        and (if line.cooling is some(ramp) { ramp.start == @above[0].start })
+      :changeover => line.heating?.start == line.cooling?.start
+      else => true
+    }
+  }
+
   var best: Candidate? = none
   match shape {
     :flat => return Line { shape, base: @mean_kwh }
@@ -107,6 +124,8 @@ fn Search.closest(self, shape: Shape) -> Line? {
 
 // Returns the closest line of each shape that has one, simplest first. There's always a flat one.
 pub fn closest_lines(days: [Day]) -> List<Line> {
+  claim every line in result { line.is_true_to_shape(days) }
+
   search = Search(days)
   Shape.all.filter_map(shape => search.closest(shape))
 }

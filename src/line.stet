@@ -28,8 +28,33 @@ pub table BendKind | label: Str {
 
 pub data Bend { kind: BendKind, temperature: Temperature }
 
+pub spec fn Line.starts_ramp_at(self, temperature: Temperature) -> Bool {
+  @heating?.start == temperature or @cooling?.start == temperature
+}
+
+// The line bends nowhere among these days that its shape would hide.
+pub spec fn Line.is_true_to_shape(self, days: [Day]) -> Bool {
+  match @shape {
+    :sloped => every day in days {
+      (if @heating is some(ramp) { day.temperature <= ramp.start })
+        and (if @cooling is some(ramp) { day.temperature >= ramp.start })
+    }
+    :changeover => @heating?.start == @cooling?.start
+    else => true
+  }
+}
+
 // Returns the bends from the coldest.
 pub fn Line.bends(self) -> List<Bend> {
+  claim every bend in result { @starts_ramp_at(bend.temperature) }
+  claim if @shape is not :sloped and @heating is some(ramp) {
+    any bend in result { bend.temperature == ramp.start }
+  }
+
+  claim if @shape is not (:sloped | :changeover) and @cooling is some(ramp) {
+    any bend in result { bend.temperature == ramp.start }
+  }
+
   var bends = List<Bend>()
   if @shape is :sloped { return bends }
   if @heating is some(ramp) {

@@ -1,7 +1,7 @@
 // Everything that the report and the chart show. Both read it from here, so they can't disagree.
 import time
 import ./days { MissingHours }
-import ./fit { MinDays, Signature, every_bend_has_days }
+import ./fit { MinDays, Signature, is_supported }
 import ./overlap { saw, seen_by }
 import ./readings { Readings }
 import ./savings { Comparison }
@@ -25,8 +25,8 @@ pub type Study {
   pub readonly comparison: Comparison,
 }
   // No bend lacks days, in either period.
-  claim every_bend_has_days(@before.fit.line, @before.period.days, @rules.min_days)
-  claim every_bend_has_days(@after.fit.line, @after.period.days, @rules.min_days)
+  claim is_supported(@before.fit.line, @before.period.days, @rules.min_days)
+  claim is_supported(@after.fit.line, @after.period.days, @rules.min_days)
 
   // Nothing is compared at a temperature that either period didn't see.
   claim every temperature in @comparison.weather {
