@@ -66,14 +66,53 @@ fn mean_day(date: time.Date, readings: [Reading]) -> Day {
 // Returns the day that one date's readings make, unless too many of its hours are missing.
 fn complete_day(date: time.Date, readings: [Reading], max_missing: MissingHours) -> Day? {
   claim (result is none) == (hours_unmeasured(readings, 24) > max_missing)
+  claim if result is some(day) { day.date == date }
 
   if missing_hours(readings) > max_missing { return none }
   mean_day(date, readings)
 }
 
+spec fn is_complete(date: time.Date, hours: [Reading], max_missing: Int) -> Bool {
+  opaque
+  hours_unmeasured(hours.filter(reading => reading.date == date), 24) <= max_missing
+}
+
+// `days` has each complete date of `hours` once, and no other date.
+pub spec fn are_complete_days(days: [Day], hours: [Reading], max_missing: Int) -> Bool {
+  (every day in days { is_complete(day.date, hours, max_missing) })
+    and (every reading in hours {
+      if is_complete(reading.date, hours, max_missing) {
+        any day in days { day.date == reading.date }
+      }
+    })
+    and days.all_distinct(day => day.date)
+}
+
+proof fn order_is_ignored(days: [Day], reordered: [Day], hours: [Reading], max_missing: Int) {
+  require are_complete_days(days, hours, max_missing), is_permutation(days, reordered)
+  claim are_complete_days(reordered, hours, max_missing)
+
+  permutation_distinct(days, reordered, day => day.date)
+}
+
 fn complete_days(hours: [Reading], max_missing: MissingHours) -> List<Day> {
+  claim are_complete_days(result, hours, max_missing)
+
   by_date = hours.group_by(reading => reading.date)
   days = by_date.filter_map((date, readings) => complete_day(date, readings, max_missing))
+  prove every date, readings in by_date {
+    identical(readings, hours.filter(reading => reading.date == date))
+  }
+
+  prove every day in days { is_complete(day.date, hours, max_missing) }
+  prove every date, _ in by_date {
+    if is_complete(date, hours, max_missing) {
+      any day in days { day.date == date }
+    }
+  }
+
+  prove days.all_distinct(day => day.date)
+  prove are_complete_days(days, hours, max_missing)
   days.sorted_by(day => day.date)
 }
 
@@ -89,9 +128,22 @@ pub fn split(hours: [Reading], change: time.Date, max_missing: MissingHours) -> 
     every day in result.1.days { day.date >= change }
   }
 
+  claim if succeeds {
+    are_complete_days(result.0.days + result.1.days, hours, max_missing)
+  }
+
+  // It only fails if one side has no complete date.
+  claim every reading in hours {
+    if is_complete(reading.date, hours, max_missing) {
+      if reading.date < change { never fails :before } else { never fails :after }
+    }
+  }
+
   days = complete_days(hours, max_missing)
   before = days.filter(day => day.date < change)
   after = days.filter(day => day.date >= change)
+  proof permutation_partition(days, day => day.date < change, day => day.date >= change)
+  proof order_is_ignored(days, before + after, hours, max_missing)
   if before.is_empty() { fail EmptyPeriod.before }
   if after.is_empty() { fail EmptyPeriod.after }
 

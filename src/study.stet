@@ -24,6 +24,10 @@ pub type Study {
   pub readonly after: Signature,
   pub readonly comparison: Comparison,
 }
+  // No day is on the wrong side of the change.
+  claim every day in @before.period.days { day.date < @rules.change }
+  claim every day in @after.period.days { day.date >= @rules.change }
+
   // No bend lacks days, in either period.
   claim is_supported(@before.fit.line, @before.period.days, @rules.min_days)
   claim is_supported(@after.fit.line, @after.period.days, @rules.min_days)
@@ -54,6 +58,13 @@ pub type Study {
 
 pub fn Study.new(readings: Readings, rules: Rules) -> Study {
   claim if succeeds { result.scale == readings.scale and result.rules == rules }
+  claim if succeeds {
+    days.are_complete_days(
+      result.before.period.days + result.after.period.days,
+      readings.hours,
+      rules.max_missing,
+    )
+  }
 
   (earlier, later) = days.split(readings.hours, rules.change, rules.max_missing)
   before = Signature(earlier, rules.min_days)
