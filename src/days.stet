@@ -1,4 +1,6 @@
 // Forms days from hours, and divides them at the change.
+part proofs/days
+
 import time
 import ./readings { Reading }
 import ./units { Span, Temperature }
@@ -26,7 +28,34 @@ pub data Period { first: time.Date, last: time.Date, days: List<Day>, logged_dat
 
 fn Period.length(self) -> Int { time.days_between(@first, @last) + 1 }
 
-pub fn Period.excluded_days(self) -> Int { @length() - @days.size }
+// Counts the day numbers from `first` to `last` that none of `days` has.
+spec fn unused_dates(days: [Day], first: Int, last: Int) -> Int {
+  range_list(first, last + 1).count(number => every day in days { day.date.day_number() != number })
+}
+
+pub spec fn Period.holds_its_days(self) -> Bool {
+  @first <= @last
+    and @days.all_distinct(day => day.date)
+    and every day in @days { @first <= day.date <= @last }
+}
+
+pub fn Period.excluded_days(self) -> Int {
+  claim if @holds_its_days() {
+    result == unused_dates(@days, @first.day_number(), @last.day_number())
+  } by {
+    time.epoch_day_is_monotonic(@last, @first)
+    prove every day in @days {
+      @first.day_number() <= day.date.day_number() <= @last.day_number()
+    } by {
+      time.epoch_day_is_monotonic(day.date, @first)
+      time.epoch_day_is_monotonic(@last, day.date)
+    }
+
+    each_day_uses_one_date(@days, @first.day_number(), @last.day_number())
+  }
+
+  @length() - @days.size
+}
 
 // These are among the excluded days.
 pub fn Period.days_without_rows(self) -> Int { @length() - @logged_dates }
@@ -88,15 +117,11 @@ pub spec fn are_complete_days(days: [Day], hours: [Reading], max_missing: Int) -
     and days.all_distinct(day => day.date)
 }
 
-proof fn order_is_ignored(days: [Day], reordered: [Day], hours: [Reading], max_missing: Int) {
-  require are_complete_days(days, hours, max_missing), is_permutation(days, reordered)
-  claim are_complete_days(reordered, hours, max_missing)
-
-  permutation_distinct(days, reordered, day => day.date)
-}
-
 fn complete_days(hours: [Reading], max_missing: MissingHours) -> List<Day> {
   claim are_complete_days(result, hours, max_missing)
+  claim every day in result {
+    any reading in hours { reading.date == day.date }
+  }
 
   by_date = hours.group_by(reading => reading.date)
   days = by_date.filter_map((date, readings) => complete_day(date, readings, max_missing))
@@ -132,6 +157,14 @@ pub fn split(hours: [Reading], change: time.Date, max_missing: MissingHours) -> 
     are_complete_days(result.0.days + result.1.days, hours, max_missing)
   }
 
+  claim if succeeds { result.0.holds_its_days() and result.1.holds_its_days() }
+
+  // The periods meet, and no reading lies outside them, so no date escapes the count.
+  claim if succeeds { time.days_between(result.0.last, result.1.first) == 1 }
+  claim if succeeds {
+    every reading in hours { result.0.first <= reading.date <= result.1.last }
+  }
+
   // It only fails if one side has no complete date.
   claim every reading in hours {
     if is_complete(reading.date, hours, max_missing) {
@@ -151,6 +184,19 @@ pub fn split(hours: [Reading], change: time.Date, max_missing: MissingHours) -> 
   first = dates.min() else panic("a day has readings")
   last = dates.max() else panic("a day has readings")
   eve = change.plus_days(-1) else panic("there's a day before the change")
+  proof time.date_round_trip_from_day(change.day_number() - 1)
+  prove time.days_between(eve, change) == 1
+  prove every reading in hours { dates.has(reading.date) }
+  prove every reading in hours { first <= reading.date <= last }
+  prove every day in days { first <= day.date <= last }
+  prove every day in before { day.date <= eve } by {
+    time.epoch_day_is_monotonic(day.date, change)
+    time.epoch_day_is_monotonic(eve, day.date)
+  }
+
+  prove before.all_distinct(day => day.date)
+  prove after.all_distinct(day => day.date)
+  prove first <= before[0].date <= eve and change <= after[0].date <= last
   logged_before = dates.count(date => date < change)
   (
     Period { first, last: eve, days: before, logged_dates: logged_before },

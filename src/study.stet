@@ -28,6 +28,10 @@ pub type Study {
   claim every day in @before.period.days { day.date < @rules.change }
   claim every day in @after.period.days { day.date >= @rules.change }
 
+  // The periods meet, and `excluded_days` counts exactly the dates that each leaves out.
+  claim time.days_between(@before.period.last, @after.period.first) == 1
+  claim @before.period.holds_its_days() and @after.period.holds_its_days()
+
   // No bend lacks days, in either period.
   claim is_supported(@before.fit.line, @before.period.days, @rules.min_days)
   claim is_supported(@after.fit.line, @after.period.days, @rules.min_days)
@@ -64,6 +68,12 @@ pub fn Study.new(readings: Readings, rules: Rules) -> Study {
       readings.hours,
       rules.max_missing,
     )
+  }
+
+  claim if succeeds {
+    every reading in readings.hours {
+      result.before.period.first <= reading.date <= result.after.period.last
+    }
   }
 
   (earlier, later) = days.split(readings.hours, rules.change, rules.max_missing)
