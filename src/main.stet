@@ -35,6 +35,12 @@ fn read_hours(file: cli.File) -> readings.Readings {
 }
 
 fn read_study(options: Options) -> Study {
+  claim if succeeds {
+    result.rules.change == options.change
+      and result.rules.max_missing == options.max_missing
+      and result.rules.min_days == options.min_days
+  }
+
   input = read_hours(options.file)
   rules = Rules {
     change: options.change,
@@ -54,6 +60,11 @@ fn save_chart(findings: Study, chart_file: Path, input: Path) {
 }
 
 fn run(options: Options) {
+  // The chart and the report are made from the same study.
+  claim read_study.calls.size <= 1
+  claim before chart.svg(shown) { last read_study returned found and identical(found, shown) }
+  claim before report.text(shown) { last read_study returned found and identical(found, shown) }
+
   findings = read_study(options)
   if options.svg is some(file) {
     save_chart(findings, file.path(), options.file.path()) catch io.Error(e) {

@@ -125,3 +125,27 @@ test "a chart that can't be saved is an error" with scenarios {
     expect result.stderr.starts_with("signature: the chart wasn't saved: ")
   })
 }
+
+test "the saved chart is the study's, under the options that were given" with scenarios {
+  with_tool(() => {
+    days = homes.retrofit_days()
+    expected = homes.study_of(days[..60], days[60..], min_days: 15)
+    expect run_command("home.csv --change 2025-03-02 --min-days 15 --svg chart.svg")
+      == CommandResult { stdout: report.text(expected) }
+    expect read_file("chart.svg") == chart.svg(expected)
+  })
+}
+
+test "the options are held to their ranges" with scenarios {
+  with_tool(() => {
+    (option, exit_code) = each(
+      ("--min-days 2", 2),
+      ("--min-days 3", 0),
+      ("--max-missing -1", 2),
+      ("--max-missing 0", 0),
+      ("--max-missing 23", 0),
+      ("--max-missing 24", 2),
+    )
+    expect run_command("short.csv --change 2026-01-04 {option}").exit_code == exit_code
+  })
+}
