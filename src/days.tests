@@ -69,3 +69,35 @@ test "every date is either used or counted as excluded, in any order of rows" (
   expect before.days_without_rows() == logs[..2].count(log => log.measured + log.blank == 0)
   expect after.days_without_rows() == logs[2..].count(log => log.measured + log.blank == 0)
 }
+
+type Row = absent | blank | measured(kwh: u8, degrees: i8)
+
+test "a day's numbers come from its measured hours alone" (rows: [Row; 24]) {
+  // Another date's rows are mixed in with them.
+  var hours = List<Reading>(), count = 0.0, total_kwh = 0.0, total_degrees = 0.0
+  for hour, row in rows {
+    hours.push(measured_hours(6, 24)[hour])
+    match row {
+      :absent => {}
+      :blank => hours.push(Reading { date: january(5), hour, measurement: none })
+      :measured(kwh, degrees) => {
+        measurement = Measurement {
+          kwh: readings.Kwh.units(Int(kwh) * 1_000_000),
+          degrees: readings.Degrees.units(Int(degrees) * 1_000_000),
+        }
+
+        hours.push(Reading { date: january(5), hour, measurement })
+        count += 1.0
+        total_kwh += F64(kwh)
+        total_degrees += F64(degrees)
+      }
+    }
+  }
+
+  days = complete_days(hours, 23)
+  expect days.size == if count == 0.0 { 1 } else { 2 }
+  if days is [day, _] {
+    expect (day.kwh - 24.0 * total_kwh / count).abs() <= 1e-9
+    expect (F64(day.temperature.units) - 10.0 * total_degrees / count).abs() <= 0.5
+  }
+}

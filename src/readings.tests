@@ -89,3 +89,39 @@ test "damaged input is read or refused, without a panic" (position: u16, new_byt
   if new_byte is some(byte) { input[index] = byte } else { input.truncate(index) }
   _ = parse(input.utf8_lossy()) catch e { expect 1 <= e.line <= 3 }
 }
+
+// There are few hours and offsets, so that rows often name the same time, even across midnight.
+data Row { hours_from_start: Few, hours_ahead: Few, is_blank: Bool }
+type Few = Int where 0 <= it <= 5
+
+test "each row is read once, unless it repeats any earlier one" (rows: List<Row>) {
+  lines = rows
+    .map(row => {
+      local = 20 + row.hours_from_start + row.hours_ahead
+      stamp = "2026-01-0{1 + local / 24}T{(local % 24).zero_pad(2)}:00+0{row.hours_ahead}:00"
+      "{stamp},{if row.is_blank { "" } else { "0" }},2\n"
+    })
+    .join("")
+
+  for index, row in rows {
+    if rows[..index].find_where(earlier => earlier.hours_from_start == row.hours_from_start)
+        is some(first) {
+      expect parse_lines(lines) fails BadInput {
+        line: index + 2,
+        problem: :repeated_hour(first + 2),
+      }
+
+      return
+    }
+  }
+
+  expect parse_lines(lines).map(reading => reading.measurement is none)
+    == rows.map(row => row.is_blank)
+}
+
+test "each range includes its ends, in either scale" {
+  (column, lowest, highest) = each(("temp_c", -100, 70), ("temp_f", -148, 158))
+  start = "time,kwh,{column}\n2026-01-31T07:00,{each(0, 1_000_000)},{each(lowest, highest)}"
+  expect parse(start).hours[0].measurement is not none
+  expect parse("{start}.1") fails BadInput { line: 2, problem: :bad_temperature(_) }
+}
