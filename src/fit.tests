@@ -159,3 +159,9 @@ test "a shape is tried from 3 days for each number that it fits" {
   days = Home { heating: 2.0, cooling: 3.0 }.exact_days(spread(8.0, 29.0, count))
   expect lines_to_try(days, 3).any(line => line.shape == shape) == (count == needed)
 }
+
+test "a slope that's too slight to be chosen is still kept for the margin" {
+  fit = choose(days_around([(0.0, 10.1), (10.0, 9.9)], 40, 1.0), 10)
+  expect fit.line.shape == :flat
+  expect is_near(fit.closest.kwh_at(0.0), 10.1)
+}

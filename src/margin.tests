@@ -1,4 +1,5 @@
-import ./homes { Home, is_near, signature_of, spread }
+import ./homes { Home, is_near, nth_date, scattered_days, signature_of, spread }
+import ./line { Ramp }
 
 test "Student's t matches the tables" {
   (freedom, expected) = each((3.0, 3.182), (10.0, 2.228), (30.0, 2.042), (1000.0, 1.962))
@@ -30,4 +31,52 @@ test "the edge of the data is less sure than its middle" {
   for at, temperature in spread(0.0, 9.9, 100) { days[at].temperature = temperature }
   signature = signature_of(days)
   expect is_near(scatter(signature, [0.0]) / scatter(signature, [5.0]), 2.0, 0.05)
+}
+
+test "repetition widens the margin, and leaves fewer degrees of freedom" {
+  // The 100 days are worth 10.5, and Student's t for 9.5 degrees of freedom is 2.244.
+  expected = 2.244 * (1.81 / 0.19 / 98.0).sqrt()
+  expect is_near(scatter(signature_of(wavering_days(10)), [5.0]), expected, 0.001)
+}
+
+test "days with an excluded one between them aren't neighbors" {
+  var days = wavering_days(10)
+  for at in 0..days.size { days[at].date = nth_date(2 * at) }
+  expect days_per_independent_day(Line { shape: :flat, base: 10.0 }, days) == 1.0
+}
+
+test "each side of a bend has its own scatter, and counts by its share of the weather" {
+  // Six cold days are 4 kWh off the line, and six warm ones are 1 kWh off.
+  var days = Home { heating: 2.0 }.exact_days(List.filled(6, 5.0) + List.filled(6, 20.0))
+  for at in 0..12 {
+    days[at].kwh += (-1.0).powi(at) * if at < 6 { 4.0 } else { 1.0 }
+  }
+
+  var signature = signature_of(days)
+  signature.fit.line = Line {
+    shape: :heating,
+    base: 10.0,
+    heating: Ramp { start: 15.0, slope: 2.0 },
+  }
+
+  // Three parameters leave 9 degrees of freedom, for which Student's t is 2.262.
+  variance = 0.75.powi(2) * 16.0 / 4.0 + 0.25.powi(2) * 1.0 / 4.0
+  expect is_near(scatter(signature, [5.0, 5.0, 5.0, 20.0]), 2.262 * variance.sqrt(), 0.001)
+}
+
+test "both periods' scatter goes into the margin" {
+  (steady, erratic) = (signature_of(wavering_days(1)), signature_of(scattered_days(10.0)))
+  expected = (1.984.powi(2) / 98.0 + 2.023.powi(2) * 16.0 / 38.0).sqrt()
+  expect is_near(of_saving(steady, erratic, [5.0]), expected, 0.001)
+  expect is_near(of_saving(erratic, steady, [5.0]), expected, 0.001)
+}
+
+test "the margin covers the saving that the closest lines would have given" {
+  var before = signature_of(Home {}.exact_days(List.filled(20, 5.0)))
+  var after = copy before
+  (earlier, later, expected) =
+    each((12.0, 10.0, 2.0), (10.0, 12.0, 2.0), (12.0, 9.0, 3.0), (12.0, 12.0, 0.0))
+  before.fit.closest.base = earlier
+  after.fit.closest.base = later
+  expect is_near(of_saving(before, after, [5.0]), expected)
 }
