@@ -258,3 +258,20 @@ test "the panel's four bars share one scale" {
   expect bars.map(bar => attribute(bar, "width")) == [130.0, 78.0, 97.5, 78.0]
   expect chart.contains(">Both lines, over the same 32 days<")
 }
+
+test "each range that both periods saw is clear, and only shaded if there's an estimate" {
+  (min_days, gaps) = each((4, 2), (5, 0))
+  before = Home {}.exact_days([0.0, 1.0, 25.0, 26.0])
+  study = study_of(before, Home {}.exact_days(spread(0.0, 26.0, 27)), min_days: min_days)
+  expect report.text(study).contains("  both periods saw: 0.0 to 2.0 °C, 24.0 to 26.0 °C\n")
+
+  chart = svg(study)
+  bands = elements(chart, "blank shared")
+  expect bands.size == 2 and chart.count("<polygon class='gap'") == gaps
+  labels = elements(chart, "quiet middle")
+  for index, (low, high) in [(-0.05, 2.05), (23.95, 26.05)] {
+    left = attribute(bands[index], "x")
+    expect is_near(left, pixel_by_labels(labels, "x", low), 0.2)
+    expect is_near(left + attribute(bands[index], "width"), pixel_by_labels(labels, "x", high), 0.2)
+  }
+}
