@@ -165,3 +165,10 @@ test "a slope that's too slight to be chosen is still kept for the margin" {
   expect fit.line.shape == :flat
   expect is_near(fit.closest.kwh_at(0.0), 10.1)
 }
+
+test "a changeover isn't dropped for a one-bend line's short ramp" {
+  days = days_of(spread(6.0, 30.0, 25), temperature => 10.0 + (as_float(temperature) - 18.0).abs())
+  expect lines_to_try(days, 10)
+    .any(line => line.shape is :heating and not has_days_around_bends(line, days, 10))
+  expect choose(days, 10).line.shape == :changeover
+}

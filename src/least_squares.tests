@@ -68,3 +68,15 @@ test "no other pair of bends is closer" (noise: [u8; 9]) {
     }
   }
 }
+
+test "no ramp falls, whatever the days" (energies: [u8; 9]) {
+  var days = Home {}.exact_days(spread(0.0, 0.8, 9))
+
+  // A steep trend, either way, tempts one of two ramps to fall.
+  trend = each(-100.0, 0.0, 100.0)
+  for at, kwh in energies { days[at].kwh = 800.0 + trend * F64(at) + F64(kwh) }
+  for line in closest_lines(days) {
+    if line.heating is some(ramp) { expect ramp.slope > 0.0 }
+    if line.cooling is some(ramp) { expect ramp.slope > 0.0 }
+  }
+}

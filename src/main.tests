@@ -72,6 +72,14 @@ test "excluded days are counted in a note" with scenarios {
   })
 }
 
+test "the note only mentions days without rows if there are some" with scenarios {
+  with_tool(() => {
+    write_file("blank.csv", short_log() + "2026-01-03T00:00,,5\n")
+    expect run_command("blank.csv --change 2026-01-03").stdout
+      .ends_with("\nExcluded 2 days with more than 2 hours missing: 1 before and 1 after.\n")
+  })
+}
+
 test "with too few shared days, there's no estimate" with scenarios {
   with_tool(() => {
     report = run_command("short.csv --change 2026-01-04").stdout

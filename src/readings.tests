@@ -125,3 +125,10 @@ test "each range includes its ends, in either scale" {
   expect parse(start).hours[0].measurement is not none
   expect parse("{start}.1") fails BadInput { line: 2, problem: :bad_temperature(_) }
 }
+
+test "an offset can't follow a time that has none" {
+  expect parse_lines("2026-11-01T01:00,1,2\n2026-11-01T01:00-04:00,1,2") fails BadInput {
+    line: 3,
+    problem: :mixed_offsets,
+  }
+}
