@@ -43,14 +43,6 @@ pub fn Period.excluded_days(self) -> Int {
   claim if @holds_its_days() {
     result == unused_dates(@days, @first.day_number(), @last.day_number())
   } by {
-    time.epoch_day_is_monotonic(@last, @first)
-    prove every day in @days {
-      @first.day_number() <= day.date.day_number() <= @last.day_number()
-    } by {
-      time.epoch_day_is_monotonic(day.date, @first)
-      time.epoch_day_is_monotonic(@last, day.date)
-    }
-
     each_day_uses_one_date(@days, @first.day_number(), @last.day_number())
   }
 
@@ -129,7 +121,6 @@ fn complete_days(hours: [Reading], max_missing: MissingHours) -> List<Day> {
     identical(readings, hours.filter(reading => reading.date == date))
   }
 
-  prove every day in days { is_complete(day.date, hours, max_missing) }
   prove every date, _ in by_date {
     if is_complete(date, hours, max_missing) {
       any day in days { day.date == date }
@@ -175,6 +166,8 @@ pub fn split(hours: [Reading], change: time.Date, max_missing: MissingHours) -> 
   days = complete_days(hours, max_missing)
   before = days.filter(day => day.date < change)
   after = days.filter(day => day.date >= change)
+
+  // Each day goes to exactly one side.
   proof permutation_partition(days, day => day.date < change, day => day.date >= change)
   proof order_is_ignored(days, before + after, hours, max_missing)
   if before.is_empty() { fail EmptyPeriod.before }

@@ -55,17 +55,7 @@ fn shared_temperatures(before: [Day], after: [Day], reach: Temperature) -> List<
     }
   }
 
-  span = temperature_span(before)
-  steps = span.steps()
-  prove every temperature: Temperature {
-    if saw(before, temperature, reach) { span.has(temperature) }
-  }
-
-  prove every temperature: Temperature {
-    if saw(before, temperature, reach) { steps.has(temperature) }
-  }
-
-  steps.filter(temperature => {
+  temperature_span(before).steps().filter(temperature => {
     has_seen(before, temperature, reach) and has_seen(after, temperature, reach)
   })
 }
@@ -85,10 +75,6 @@ proof fn keeps_shared_days(days: [Day], other: [Day], shared: [Temperature], rea
 
   claim days.map(day => day.temperature).filter(temperature => shared.has(temperature))
     == seen_by(days, other, reach)
-
-  prove every day in days {
-    shared.has(day.temperature) == saw(other, day.temperature, reach)
-  }
 
   filter_same(
     days.map(day => day.temperature),

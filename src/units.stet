@@ -22,8 +22,6 @@ pub fn Span.has(self, temperature: Temperature) -> Bool { @low <= temperature <=
 pub fn Span.steps(self) -> List<Temperature> {
   claim every temperature: Temperature {
     if @has(temperature) { result.has(temperature) }
-  } by {
-    prove if @has(temperature) { result[temperature.units - @low.units] == temperature }
   }
 
   List.filled_by(@high.units - @low.units + 1, step => Temperature.units(@low.units + step))
