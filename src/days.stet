@@ -93,7 +93,7 @@ fn complete_day(date: time.Date, readings: [Reading], max_missing: MissingHours)
   mean_day(date, readings)
 }
 
-spec fn is_complete(date: time.Date, hours: [Reading], max_missing: Int) -> Bool {
+pub spec fn is_complete(date: time.Date, hours: [Reading], max_missing: Int) -> Bool {
   opaque
   hours_unmeasured(hours.filter(reading => reading.date == date), 24) <= max_missing
 }

@@ -76,6 +76,13 @@ pub fn Study.new(readings: Readings, rules: Rules) -> Study {
     }
   }
 
+  // It only fails if one side has no complete date.
+  claim every reading in readings.hours {
+    if days.is_complete(reading.date, readings.hours, rules.max_missing) {
+      if reading.date < rules.change { never fails :before } else { never fails :after }
+    }
+  }
+
   (earlier, later) = days.split(readings.hours, rules.change, rules.max_missing)
   before = Signature(earlier, rules.min_days)
   after = Signature(later, rules.min_days)
