@@ -1,6 +1,7 @@
 import random
 import ./days { Day }
 import ./homes { Home, is_near, signature_of, spread }
+import ./units { as_float }
 
 fn estimate_of(before: [Day], after: [Day]) -> Estimate? {
   compare(signature_of(before), signature_of(after), 1.0, 10).estimate
@@ -56,14 +57,19 @@ test "a refused bend doesn't pass for a change" {
   expect estimate_of(before, after)?.is_clear() == false
 }
 
-// Both the weather and the household's habits drift from day to day.
-fn lived_days(home: Home, count: Int, mean: F64, edit rng: random.Rng) -> List<Day> {
+fn drifting_weather(count: Int, mean: F64, edit rng: random.Rng) -> List<Temperature> {
   var weather = List<Temperature>(), drift = 5.0 * rng.normal()
   for _ in 0..count {
     drift = 0.7 * drift + 3.5 * rng.normal()
     weather.push(Temperature.from_float(mean + drift, :half_even) else panic("that's finite"))
   }
 
+  weather
+}
+
+// Both the weather and the household's habits drift from day to day.
+fn lived_days(home: Home, count: Int, mean: F64, edit rng: random.Rng) -> List<Day> {
+  weather = drifting_weather(count, mean, edit rng)
   var habit = 0.0
   homes.days_of(weather, temperature => {
     habit = 0.5 * habit + 2.0 * rng.normal()
@@ -91,6 +97,19 @@ test "an unchanged home seldom shows a change" {
 
   // A true 5% would exceed 10 of 100 about once in a hundred seeds.
   expect clear_changes(home, home, count, mean) <= 10
+}
+
+test "a milder winter saves nothing in a home with backup heat" {
+  // Below -3 °C, each degree takes 5 kWh and not 1. No day is off that curve.
+  var rng = random.new(each(0..10))
+  winters = [-1.0, 5.0].map(mean => {
+    homes.days_of(drifting_weather(120, mean, edit rng), temperature => {
+      Home { heating: 1.0 }.kwh(temperature) + 4.0 * max(-3.0 - as_float(temperature), 0.0)
+    })
+  })
+
+  estimate = estimate_of(winters[0], winters[1]) else panic("the winters overlap")
+  expect estimate.saving().abs() <= estimate.margin
 }
 
 test "a cut of a fifth in heating is nearly always found" {
