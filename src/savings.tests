@@ -68,12 +68,17 @@ fn drifting_weather(count: Int, mean: F64, edit rng: random.Rng) -> List<Tempera
 }
 
 // Both the weather and the household's habits drift from day to day.
-fn lived_days(home: Home, count: Int, mean: F64, edit rng: random.Rng) -> List<Day> {
+fn lived_days(
+  count: Int,
+  mean: F64,
+  edit rng: random.Rng,
+  kwh: fn(Temperature) -> F64,
+) -> List<Day> {
   weather = drifting_weather(count, mean, edit rng)
   var habit = 0.0
   homes.days_of(weather, temperature => {
     habit = 0.5 * habit + 2.0 * rng.normal()
-    home.kwh(temperature) + habit
+    kwh(temperature) + habit
   })
 }
 
@@ -83,8 +88,8 @@ const trials = 100
 fn clear_changes(before: Home, after: Home, count: Int, mean: F64) -> Int {
   var rng = random.new(1), found = 0
   for _ in 0..trials {
-    earlier = lived_days(before, count, mean, edit rng)
-    later = lived_days(after, count, mean + 3.0, edit rng)
+    earlier = lived_days(count, mean, edit rng, temperature => before.kwh(temperature))
+    later = lived_days(count, mean + 3.0, edit rng, temperature => after.kwh(temperature))
     if estimate_of(earlier, later)?.is_clear() == true { found += 1 }
   }
 
@@ -110,6 +115,35 @@ test "a milder winter saves nothing in a home with backup heat" {
 
   estimate = estimate_of(winters[0], winters[1]) else panic("the winters overlap")
   expect estimate.saving().abs() <= estimate.margin
+}
+
+// A home that none of the shapes fits. Its slope changes at each knee, as when backup heat cuts in
+// or a heater runs flat out.
+data Knee { degrees: F64, slope: F64 }
+
+fn curved_kwh(knees: [Knee], temperature: Temperature) -> F64 {
+  Home { heating: 2.0 }.kwh(temperature)
+    + knees.sum(knee => knee.slope * max(knee.degrees - as_float(temperature), 0.0))
+}
+
+test "the interval holds the true saving, whatever the home's curve" {
+  (count, before_mean, after_mean) = each((120, -1.0, 5.0), (120, 5.0, -1.0), (365, 4.0, 8.0))
+  saving = each(0.0, 3.0)
+  var rng = random.new(1), misses = 0
+  for _ in 0..trials {
+    knees = List.filled_by(2, _ => {
+      Knee { degrees: 10.0 * rng.float() - 8.0, slope: 6.0 * rng.float() - 1.0 }
+    })
+
+    // In a larger home, the habits hide less of the curve.
+    size = 1.0 + 4.0 * rng.float()
+    before = lived_days(count, before_mean, edit rng, at => size * curved_kwh(knees, at))
+    after = lived_days(count, after_mean, edit rng, at => size * curved_kwh(knees, at) - saving)
+    estimate = estimate_of(before, after) else panic("the winters overlap")
+    if not is_near(estimate.saving(), saving, estimate.margin) { misses += 1 }
+  }
+
+  expect misses <= 10
 }
 
 test "a cut of a fifth in heating is nearly always found" {
