@@ -71,8 +71,29 @@ fn shape_doubt(signature: Signature, weather: [Temperature]) -> F64 {
   signature.fit.closest.mean_kwh(weather) - signature.fit.line.mean_kwh(weather)
 }
 
+// A home may curve in a way that no shape follows, and days outside the weather pull the line too.
+// This is how much the mean would move if each temperature went by the days within `reach` of it.
+fn misfit(signature: Signature, weather: [Temperature], reach: Temperature) -> F64 {
+  (line, days) = (signature.fit.line, signature.period.days)
+  var total = 0.0
+  for temperature, alike in weather.group_by(temperature => temperature) {
+    nearby = days.filter(day => temperature - reach <= day.temperature <= temperature + reach)
+    if nearby.is_empty() { panic("the period saw all of the weather") }
+    total += F64(alike.size) * nearby.sum(day => line.residual(day)) / F64(nearby.size)
+  }
+
+  total / F64(weather.size)
+}
+
 // Returns the margin on the difference between the two lines' means.
-pub fn of_saving(before: Signature, after: Signature, weather: [Temperature]) -> F64 {
-  scatter(before, weather).hypot(scatter(after, weather))
-    + (shape_doubt(before, weather) - shape_doubt(after, weather)).abs()
+pub fn of_saving(
+  before: Signature,
+  after: Signature,
+  weather: [Temperature],
+  reach: Temperature,
+) -> F64 {
+  // A missed bend shows in both of these, so adding them would count it twice.
+  by_shape = shape_doubt(before, weather) - shape_doubt(after, weather)
+  by_days = misfit(before, weather, reach) - misfit(after, weather, reach)
+  scatter(before, weather).hypot(scatter(after, weather)) + max(by_shape.abs(), by_days.abs())
 }

@@ -67,8 +67,8 @@ test "each side of a bend has its own scatter, and counts by its share of the we
 test "both periods' scatter goes into the margin" {
   (steady, erratic) = (signature_of(wavering_days(1)), signature_of(scattered_days(10.0)))
   expected = (1.984.powi(2) / 98.0 + 2.023.powi(2) * 16.0 / 38.0).sqrt()
-  expect is_near(of_saving(steady, erratic, [5.0]), expected, 0.001)
-  expect is_near(of_saving(erratic, steady, [5.0]), expected, 0.001)
+  expect is_near(of_saving(steady, erratic, [5.0], 1.0), expected, 0.001)
+  expect is_near(of_saving(erratic, steady, [5.0], 1.0), expected, 0.001)
 }
 
 test "the margin covers the saving that the closest lines would have given" {
@@ -78,5 +78,30 @@ test "the margin covers the saving that the closest lines would have given" {
     each((12.0, 10.0, 2.0), (10.0, 12.0, 2.0), (12.0, 9.0, 3.0), (12.0, 12.0, 0.0))
   before.fit.closest.base = earlier
   after.fit.closest.base = later
-  expect is_near(of_saving(before, after, [5.0]), expected)
+  expect is_near(of_saving(before, after, [5.0], 1.0), expected)
+}
+
+// Its flat line is at 10 kWh, though the days at 0 and 1 °C average 13.
+fn humped_signature() -> Signature {
+  var days = Home {}.exact_days([0.0, 1.0, 1.1, 5.0])
+  for at, kwh in [14.0, 12.0, 7.0, 7.0] { days[at].kwh = kwh }
+  signature_of(days)
+}
+
+test "a line's misfit comes from the days within reach, for each day of the weather" {
+  expect is_near(misfit(humped_signature(), [0.0], 1.0), 3.0)
+  expect is_near(misfit(humped_signature(), [0.0], 1.8), 1.0)
+  expect is_near(misfit(humped_signature(), [0.0, 0.0, 0.0, 5.0], 1.0), (3.0 * 3.0 - 3.0) / 4.0)
+}
+
+test "the margin covers the larger of the misfit and the closest lines' saving" {
+  var exact = signature_of(Home {}.exact_days([0.0, 0.0, 0.0]))
+  (closest, expected) = each((10.0, 3.0), (12.0, 3.0), (14.0, 4.0))
+  exact.fit.closest.base = closest
+  humped = humped_signature()
+  expect is_near(of_saving(humped, exact, [0.0], 1.0), scatter(humped, [0.0]) + expected)
+  expect is_near(of_saving(exact, humped, [0.0], 1.0), scatter(humped, [0.0]) + expected)
+
+  // A misfit that both periods share doesn't move their difference.
+  expect is_near(of_saving(humped, humped, [0.0], 1.0), 2.0.sqrt() * scatter(humped, [0.0]))
 }

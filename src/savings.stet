@@ -19,11 +19,16 @@ pub fn Estimate.is_clear(self) -> Bool {
 // `weather` has the temperature of each day, from either period, that the estimate covers.
 pub data Comparison { overlap: Overlap, weather: List<Temperature>, estimate: Estimate? }
 
-fn estimate_over(weather: [Temperature], before: Signature, after: Signature) -> Estimate {
+fn estimate_over(
+  weather: [Temperature],
+  before: Signature,
+  after: Signature,
+  reach: Temperature,
+) -> Estimate {
   Estimate {
     before: before.fit.line.mean_kwh(weather),
     after: after.fit.line.mean_kwh(weather),
-    margin: margin.of_saving(before, after, weather),
+    margin: margin.of_saving(before, after, weather, reach),
   }
 }
 
@@ -43,7 +48,7 @@ pub fn compare(
   claim if result.estimate is some(estimate) {
     identical(estimate.before, before.fit.line.mean_kwh(result.weather))
       and identical(estimate.after, after.fit.line.mean_kwh(result.weather))
-      and identical(estimate.margin, margin.of_saving(before, after, result.weather))
+      and identical(estimate.margin, margin.of_saving(before, after, result.weather, reach))
   }
 
   claim (result.estimate is not none)
@@ -54,6 +59,6 @@ pub fn compare(
   // Taking the days of both favors neither, so swapping the periods only changes the sign.
   weather = shared.before + shared.after
   has_enough = min(shared.before.size, shared.after.size) >= min_days
-  estimate = if has_enough { some(estimate_over(weather, before, after)) } else { none }
+  estimate = if has_enough { some(estimate_over(weather, before, after, reach)) } else { none }
   Comparison { overlap: shared, weather, estimate }
 }
