@@ -49,6 +49,18 @@ test "a few hot days don't make a start of cooling" {
   expect fit.refused?.shape == :heating_and_cooling
 }
 
+test "a heat wave doesn't move the start of heating" {
+  weather = spread(-5.0, 21.0, 200) + spread(26.0, 34.0, 6)
+  expect choose(Home { heating: 2.0, cooling: 4.0 }.exact_days(weather), 10).line.bends()
+    == [Bend { kind: :heating, temperature: 15.0 }]
+}
+
+test "a cold snap doesn't hide the start of cooling" {
+  weather = spread(0.0, 8.0, 9) + spread(16.0, 30.0, 150)
+  expect choose(Home { heating: 3.0, cooling: 1.0 }.exact_days(weather), 10).line.bends()
+    == [Bend { kind: :cooling, temperature: 22.0 }]
+}
+
 test "a home that goes straight from heating to cooling has one bend" {
   days = days_of(full_year, temperature => 10.0 + (as_float(temperature) - 18.0).abs())
   expect choose(days, 10).line.bends() == [Bend { kind: :changeover, temperature: 18.0 }]
