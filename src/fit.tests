@@ -61,6 +61,26 @@ test "a cold snap doesn't hide the start of cooling" {
     == [Bend { kind: :cooling, temperature: 22.0 }]
 }
 
+type RampDays = Int where 0 <= it <= 20
+type Slope = Int where 1 <= it <= 5
+
+test "the labeled bends are the home's own, for exactly the ramps that have enough days" (
+  cold: RampDays,
+  hot: RampDays,
+  heating: Slope,
+  cooling: Slope,
+) {
+  weather = spread(0.0, 10.0, 20).first_items(cold)
+    + spread(15.5, 21.5, each(10, 40))
+    + spread(26.0, 36.0, 20).first_items(hot)
+  var bends = List<Bend>()
+  if cold >= 10 { bends.push(Bend { kind: :heating, temperature: 15.0 }) }
+  if hot >= 10 { bends.push(Bend { kind: :cooling, temperature: 22.0 }) }
+
+  home = Home { heating: F64(heating), cooling: F64(cooling) }
+  expect choose(home.exact_days(weather), 10).line.bends() == bends
+}
+
 test "a home that goes straight from heating to cooling has one bend" {
   days = days_of(full_year, temperature => 10.0 + (as_float(temperature) - 18.0).abs())
   expect choose(days, 10).line.bends() == [Bend { kind: :changeover, temperature: 18.0 }]
