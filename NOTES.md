@@ -45,6 +45,9 @@
 - Heating and cooling only add energy, so no line has a bend beyond which it falls.
 - A shape other than flat is only tried with 3 days for each number that it fits, so two bends
   need 15.
-- A line is fitted to all of its period's days, including those that the comparison leaves out.
+- When two bends are refused because too few days lie beyond one, those days are drawn, but the
+  other bend is fitted without them. If that leaves no bend with enough days, the line has none.
+- Otherwise a line is fitted to all of its period's days, including those that the comparison leaves
+  out.
 - A difference of 0.05 kWh a day or less is never called a clear change.
 - The chart replaces a file of the same name, unless that's the input.

@@ -119,6 +119,28 @@ fn simplest_adequate(lines: [Line], days: [Day]) -> Line {
     else panic("the best line is adequate")
 }
 
+// Leaves out the days beyond either bend of a two-bend line, if there are too few of them.
+fn without_short_ramps(line: Line, days: [Day], min_days: MinDays) -> List<Day> {
+  [cold, hot] = line.bends() else return days
+  has_heating = days.count(day => day.temperature < cold.temperature) >= min_days
+  has_cooling = days.count(day => day.temperature > hot.temperature) >= min_days
+  days.filter(day => {
+    (has_heating or day.temperature >= cold.temperature)
+      and (has_cooling or day.temperature <= hot.temperature)
+  })
+}
+
+// Returns the line through just the `kept` days, if they earn it a start of heating or of cooling.
+fn one_bend_line(kept: [Day], days: [Day], min_days: MinDays) -> Line? {
+  claim if result is some(line) {
+    line.is_true_to_shape(days) and is_supported(line, days, min_days)
+  }
+
+  if kept.is_empty() { return none }
+  line = simplest_adequate(supported_lines(lines_to_try(kept, min_days), days, min_days), kept)
+  if line.shape is :heating | :cooling { line } else { none }
+}
+
 proof fn no_corner_is_hidden(line: Line, days: [Day], min_days: Int) {
   require line.is_true_to_shape(days), every_bend_has_days(line, days, min_days)
   claim every_corner_has_days(line, days, min_days)
@@ -132,8 +154,19 @@ fn choose(days: [Day], min_days: MinDays) -> Fit {
   lines = lines_to_try(days, min_days)
   supported = supported_lines(lines, days, min_days)
   wanted = simplest_adequate(lines, days)
+
+  // The days on a refused ramp would lift a one-bend line's base load, and so move or hide its
+  // bend.
+  kept = without_short_ramps(wanted, days, min_days)
+  chosen = if kept.size == days.size {
+    simplest_adequate(supported, days)
+  } else {
+    one_bend_line(kept, days, min_days)
+      else simplest_adequate(supported.filter(line => line.bends().is_empty()), days)
+  }
+
   Fit {
-    line: simplest_adequate(supported, days),
+    line: chosen,
     refused: if supported.has(wanted) { none } else { wanted },
     closest: lines.min_by(line => line.squared_error(days))
       else panic("there's always a flat line"),

@@ -102,7 +102,13 @@ test "any days get a line that fits no worse than their mean" (points: List<(i8,
   var days = Home {}.exact_days([0.0])
   for (tenths, kwh) in points { days += days_of([Temperature.units(tenths)], _ => F64(kwh)) }
 
-  line = choose(days, 3).line
+  // A start of heating or cooling isn't fitted to the days on a refused ramp.
+  fit = choose(days, 3)
+  line = fit.line
+  if line.shape is :heating | :cooling and fit.refused is some(refused) {
+    days = without_short_ramps(refused, days, 3)
+  }
+
   expect line.squared_error(days) <= days.sum(day => (day.kwh - mean_kwh(days)).powi(2)) + 1e-6
 }
 
