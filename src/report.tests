@@ -63,3 +63,10 @@ test "a Fahrenheit report is in °F throughout" {
 
     """
 }
+
+test "a January and a July don't make a negative base load" {
+  days = Home { base: 5.0, heating: 2.0, cooling: 3.0 }.exact_days(
+    spread(-5.0, 5.0, 31) + spread(24.0, 31.0, 31)
+  )
+  expect not text(study_of(days, days)).contains("base load: -")
+}
