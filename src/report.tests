@@ -70,3 +70,19 @@ test "a January and a July don't make a negative base load" {
   )
   expect not text(study_of(days, days)).contains("base load: -")
 }
+
+type MildDays = Int where 0 <= it <= 20
+type Slope = Int where 1 <= it <= 5
+
+test "a base load is the home's own, and is given if enough days used just that" (
+  mild: MildDays,
+  heating: Slope,
+  cooling: Slope,
+) {
+  (winter, summer) = (spread(-5.0, 5.0, 20), spread(26.0, 33.0, 20))
+  weather = each(winter, summer, winter + summer) + spread(16.0, 21.0, 20).first_items(mild)
+  days = Home { heating: F64(heating), cooling: F64(cooling) }.exact_days(weather)
+  facts = line_facts(homes.signature_of(days).fit.line, :celsius)
+  expect facts.filter(fact => fact.starts_with("base load"))
+    == if mild >= 10 { ["base load: 10.0 kWh a day"] } else { [] }
+}
