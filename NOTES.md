@@ -39,6 +39,8 @@
 - That one bend isn't tried if the closest two-bend line has too few days beyond either of its
   bends. So a few hot or cold days give a note on a refused line, and not a turn from heating to
   cooling.
+- A base load is only given for a line with a level stretch, so not for a sloped one, or one that
+  turns from heating straight to cooling.
 - A typical error of up to 0.5% of the period's mean daily energy, plus 0.001 kWh, is too small to
   count. A line earns no slope or bend by fitting more closely than that.
 - Of two adequate lines that are equally simple, the closer is taken.
