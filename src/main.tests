@@ -80,6 +80,21 @@ test "the note only mentions days without rows if there are some" with scenarios
   })
 }
 
+test "an hour that's missing when the clocks go back is counted" with scenarios {
+  with_tool(() => {
+    var text = "time,kwh,temp_c\n2026-11-01T00:00-04:00,1,5\n2026-11-01T01:00-04:00,,5\n"
+    for hour in 0..24 {
+      text.add("2026-10-31T{hour.zero_pad(2)}:00-04:00,1,5\n")
+      if hour > 0 { text.add("2026-11-01T{hour.zero_pad(2)}:00-05:00,1,5\n") }
+      text.add("2026-11-02T{hour.zero_pad(2)}:00-05:00,1,5\n")
+    }
+
+    write_file("autumn.csv", text)
+    expect run_command("autumn.csv --change 2026-11-02 --max-missing 0").stdout
+      .ends_with("\nExcluded 1 day with more than 0 hours missing: 1 before and 0 after.\n")
+  })
+}
+
 test "with too few shared days, there's no estimate" with scenarios {
   with_tool(() => {
     report = run_command("short.csv --change 2026-01-04").stdout
