@@ -62,6 +62,17 @@ spec fn hours_unmeasured(readings: [Reading], until: Int) -> Int {
   })
 }
 
+// A day has 25 hours if its offsets show that the clocks went back.
+spec fn hours_in_day(readings: [Reading]) -> Int {
+  went_back = any early in readings {
+    any late in readings {
+      early.hour <= late.hour and early.offset_minutes - late.offset_minutes >= 60
+    }
+  }
+
+  if went_back { 25 } else { 24 }
+}
+
 // This counts hours on the clock, so the repeated hour in autumn can't hide a missing one.
 fn missing_hours(readings: [Reading]) -> Int {
   claim result == hours_unmeasured(readings, 24)
@@ -88,6 +99,12 @@ fn mean_day(date: time.Date, readings: [Reading]) -> Day {
 fn complete_day(date: time.Date, readings: [Reading], max_missing: MissingHours) -> Day? {
   claim (result is none) == (hours_unmeasured(readings, 24) > max_missing)
   claim if result is some(day) { day.date == date }
+
+  // However the missing hours are counted, a day that's used has all the rest.
+  claim if result is not none {
+    readings.count(reading => reading.measurement is not none)
+      >= hours_in_day(readings) - max_missing
+  }
 
   if missing_hours(readings) > max_missing { return none }
   mean_day(date, readings)

@@ -101,3 +101,23 @@ test "a day's numbers come from its measured hours alone" (rows: [Row; 24]) {
     expect (F64(day.temperature.units) - 10.0 * total_degrees / count).abs() <= 0.5
   }
 }
+
+test "a day of 25 hours is used exactly when few enough of them are missing" (rows: [Row; 24]) {
+  // Midnight is measured, and the clocks go back at 02:00. Half of the other hours may be missing.
+  var hours = measured_hours(5, 1), missing = 0
+  hours[0].offset_minutes = 60
+  for index, row in rows {
+    var reading = measured_hours(5, 24)[max(index, 1)]
+    if index == 0 { reading.offset_minutes = 60 }
+    if index < 12 and row is not :measured(_, _) {
+      missing += 1
+      reading.measurement = none
+      if row is :absent { continue }
+    }
+
+    hours.push(reading)
+  }
+
+  expect complete_days(hours, missing).size == 1
+  if missing > 0 { expect complete_days(hours, missing - 1).is_empty() }
+}

@@ -13,7 +13,12 @@ pub data Measurement { kwh: Kwh, degrees: Degrees }
 
 // The date and the hour are the home's own, as written. An hour that lacks its energy or its
 // temperature has no measurement.
-pub data Reading { date: time.Date, hour: time.Hour, measurement: Measurement? }
+pub data Reading {
+  date: time.Date,
+  hour: time.Hour,
+  offset_minutes: Int = 0,
+  measurement: Measurement?,
+}
 
 pub data Readings { scale: Scale, hours: List<Reading> }
 
@@ -127,7 +132,8 @@ fn parse_rows(text: Str) -> Readings {
       energy = rows.row[columns.energy].trim()
       temperature = rows.row[columns.temperature].trim()
       measurement = parse_measurement(energy, temperature, columns.scale)
-      hours.push(Reading { date: stamp.date, hour: stamp.hour, measurement })
+      offset_minutes = stamp.offset_minutes else 0
+      hours.push(Reading { date: stamp.date, hour: stamp.hour, offset_minutes, measurement })
     } catch problem {
       fail BadInput { line: rows.line, problem }
     }
