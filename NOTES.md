@@ -27,7 +27,7 @@
 - Columns may come in any order and case, and other columns are ignored.
 - A row belongs to the date that's written in it, whatever its offset.
 - When the clocks change, the 23-hour day has one missing hour, and both it and the 25-hour day are
-  scaled to 24 hours.
+  scaled to 24 hours. A day has 25 hours to be missing from if the offsets in its own rows go back.
 - A date with no rows, between the file's first date and its last, counts as excluded.
 - A period with no complete day is an error. Too little shared weather isn't: the report and the
   chart say that there's no estimate.

@@ -73,16 +73,32 @@ spec fn hours_in_day(readings: [Reading]) -> Int {
   if went_back { 25 } else { 24 }
 }
 
-// This counts hours on the clock, so the repeated hour in autumn can't hide a missing one.
+spec fn hours_lacking(readings: [Reading]) -> Int {
+  max(
+    hours_unmeasured(readings, 24),
+    hours_in_day(readings) - readings.count(reading => reading.measurement is not none),
+  )
+}
+
+fn clocks_went_back(readings: [Reading]) -> Bool {
+  readings.any(early => {
+    readings.any(
+      late => early.hour <= late.hour and early.offset_minutes - late.offset_minutes >= 60
+    )
+  })
+}
+
+// Each hour on the clock needs a measurement, and so does the one that's repeated in autumn.
 fn missing_hours(readings: [Reading]) -> Int {
-  claim result == hours_unmeasured(readings, 24)
+  claim result == hours_lacking(readings)
 
   var missing = 0
   for hour in 0..24 {
     if not has_measurement(readings, hour) { missing += 1 }
   }
 
-  missing
+  length = if clocks_went_back(readings) { 25 } else { 24 }
+  max(missing, length - readings.count(reading => reading.measurement is not none))
 }
 
 // A missing hour is taken to be like the day's others, so the energy is 24 times their mean.
@@ -97,7 +113,7 @@ fn mean_day(date: time.Date, readings: [Reading]) -> Day {
 
 // Returns the day that one date's readings make, unless too many of its hours are missing.
 fn complete_day(date: time.Date, readings: [Reading], max_missing: MissingHours) -> Day? {
-  claim (result is none) == (hours_unmeasured(readings, 24) > max_missing)
+  claim (result is none) == (hours_lacking(readings) > max_missing)
   claim if result is some(day) { day.date == date }
 
   // However the missing hours are counted, a day that's used has all the rest.
@@ -112,7 +128,7 @@ fn complete_day(date: time.Date, readings: [Reading], max_missing: MissingHours)
 
 pub spec fn is_complete(date: time.Date, hours: [Reading], max_missing: Int) -> Bool {
   opaque
-  hours_unmeasured(hours.filter(reading => reading.date == date), 24) <= max_missing
+  hours_lacking(hours.filter(reading => reading.date == date)) <= max_missing
 }
 
 // `days` has each complete date of `hours` once, and no other date.
