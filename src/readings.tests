@@ -13,6 +13,15 @@ test "columns are found by name, in any order and case" {
   ]
 }
 
+test "two other columns may share a name" {
+  expect parse("time,kwh,quality,temp_c,quality\n2026-01-31T07:00,1,good,2,fair").hours
+    == parse_lines("2026-01-31T07:00,1,2")
+}
+
+test "a bad header is named by its own line" {
+  expect parse("\n\ntime,kwh\n") fails BadInput { line: 3, problem: :bad_header }
+}
+
 test "the header needs each column, and just one scale" {
   header = each("", "time,kwh", "time,temp_c", "kwh,temp_c", "time,kwh,temp_c,temp_f")
   expect parse(header) fails BadInput { line: 1, problem: :bad_header }
