@@ -18,6 +18,26 @@ test "two other columns may share a name" {
     == parse_lines("2026-01-31T07:00,1,2")
 }
 
+type Heading = time | kwh | temp_c | note | flag
+
+test "more columns change nothing, unless they repeat one that's read" (
+  added: List<(Heading, u8)>,
+) {
+  var columns: List<(Text, Text)> = [("time", "2026-01-31T07:00"), ("kwh", "1"), ("temp_c", "2")]
+  for (heading, place) in added {
+    name = if place < 128 { "{heading.name}" } else { " {heading.name.upper_ascii()}" }
+    columns.insert(Int(place) % (columns.size + 1), (name, "9"))
+  }
+
+  text =
+    columns.map(column => column.0).join(",") + "\n" + columns.map(column => column.1).join(",")
+  if added.all(((heading, _)) => heading is :note | :flag) {
+    expect parse(text).hours == parse_lines("2026-01-31T07:00,1,2")
+  } else {
+    expect parse(text) fails BadInput { line: 1, problem: :not_csv(:duplicate_column) }
+  }
+}
+
 test "a bad header is named by its own line" {
   expect parse("\n\ntime,kwh\n") fails BadInput { line: 3, problem: :bad_header }
 }
