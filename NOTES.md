@@ -24,7 +24,7 @@
   on the hour, and a file in which only some times have offsets.
 - An hour's energy is from 0 to 1,000,000 kWh, and its temperature from -100 to 70 °C. So markers
   such as -999 are refused, and so is a net meter's export of solar power.
-- Columns may come in any order and case, and other columns are ignored.
+- Columns may come in any order and case, and other columns are ignored, even if they share a name.
 - A row belongs to the date that's written in it, whatever its offset.
 - When the clocks change, the 23-hour day has one missing hour, and both it and the 25-hour day are
   scaled to 24 hours. A day has 25 hours to be missing from if the offsets in its own rows go back.

@@ -96,12 +96,18 @@ fn parse_measurement(energy: Str, temperature: Str, scale: Scale) -> Measurement
 
 data Columns { time: Int, energy: Int, temperature: Int, scale: Scale }
 
-fn find_columns(names: [Text]) -> Columns? {
-  [scale] = Scale.all.filter(scale => names.has(scale.column)) else return none
+// Only the columns that are read need names of their own.
+fn find_column(names: [Text], wanted: Str) -> Int {
+  if names.count(name => name == wanted) > 1 { fail Problem.not_csv(:duplicate_column) }
+  names.find(wanted) else fail Problem.bad_header
+}
+
+fn find_columns(names: [Text]) -> Columns {
+  [scale] = Scale.all.filter(scale => names.has(scale.column)) else fail Problem.bad_header
   Columns {
-    time: try names.find("time"),
-    energy: try names.find("kwh"),
-    temperature: try names.find(scale.column),
+    time: find_column(names, "time"),
+    energy: find_column(names, "kwh"),
+    temperature: find_column(names, scale.column),
     scale,
   }
 }
@@ -120,13 +126,15 @@ fn SeenHours.add(edit self, stamp: Stamp, line: Int) {
 }
 
 fn parse_rows(text: Str) -> Readings {
-  var rows = csv.named_reader(text, ',')
-  rows.rename_columns(name => name.trim().lower_ascii())
-  columns = find_columns(rows.names) else fail BadInput { line: 1, problem: :bad_header }
+  var rows = csv.reader(text, ',')
+  if not rows.next() { fail BadInput { line: 1, problem: :bad_header } }
+  names = rows.row.map(name => name.trim().lower_ascii())
+  columns = find_columns(names) catch problem { fail BadInput { line: rows.line, problem } }
 
   var hours = List<Reading>(), seen = SeenHours {}
   while rows.next() {
     {
+      if rows.row.size != names.size { fail Problem.not_csv(:wrong_cell_count) }
       stamp = parse_stamp(rows.row[columns.time].trim()) else fail Problem.bad_time
       seen.add(stamp, rows.line)
       energy = rows.row[columns.energy].trim()

@@ -112,6 +112,13 @@ test "a short row is refused" {
   }
 }
 
+test "a long row is refused, since a decimal comma would shift its cells" {
+  expect parse_lines("2026-01-31T07:00,1,5,2") fails BadInput {
+    line: 2,
+    problem: :not_csv(:wrong_cell_count),
+  }
+}
+
 test "damaged input is read or refused, without a panic" (position: u16, new_byte: u8?) {
   var input = copy "time,kwh,temp_c\n2026-01-31T07:00:00-05:00,1.5,-2\n".bytes
   index = Int(position) % input.size
