@@ -9,6 +9,24 @@
 - **What has a period "actually seen"?** Taken strictly: a temperature that lies between the
   period's coldest and warmest days, and also within 1 °C (1.8 °F) of one of its days. So a period
   of January and July hasn't seen April.
+- **Should the compared lines be fitted to the shared days alone?** Each is its whole period's line,
+  as the chart draws it, so days that only one period saw still pull it. For an unchanged home with
+  backup heat and a winter 6 °C milder, the estimate averages a 4% saving. The margin covers that,
+  so it's seldom announced. Fitting again would cut the pull, and put two more lines on the chart.
+- **Is a missing hour like the day's others?** It's taken to be, and the report doesn't say how many
+  days had one. If the example home's meter lost its two peak hours on every day of a second,
+  identical year, that would be announced as a 2.9% saving. The alternatives are to fill an hour from
+  the same hour of nearby days, or to warn when the periods' gaps differ.
+- **Is a whole day of 0 kWh a reading or an outage?** It's taken as a reading, since a meter on the
+  heating alone has such days. A logger that writes 0 on one day in 20 shows a 5% saving.
+- **Should yesterday's temperature count?** The spec has only the day's own. In a heavy home, where
+  yesterday's has 40% of the effect, a winter 3 °C milder looks like a 2% saving, which is announced
+  in about a quarter of trials. The alternative is to plot a weighted mean of both days.
+- **Should a bend need more than days on each side?** That's all that's asked, so a label can be
+  wrong in three ways. In a winter alone, the start of backup heat is labeled as the start of
+  heating. January and July alone get a turn from heating to cooling in weather that they never saw.
+  And habits that last a week or so earn a false bend in nearly one year in ten, since the choice of
+  shape takes days to be independent. Stricter rules would also refuse some real bends.
 
 ## Rules that must always hold
 1. A day with too many missing hours is never used, and every day that's left out is counted.
@@ -37,8 +55,8 @@
 - Two bends also need `--min-days` days between them. Otherwise one bend, from heating straight to
   cooling, may stand in for both.
 - That one bend isn't tried if the closest two-bend line has too few days beyond either of its
-  bends. So a few hot or cold days give a note on a refused line, and not a turn from heating to
-  cooling.
+  bends. So a few hot or cold days usually give a note on a refused line, and not a turn from
+  heating to cooling.
 - A base load is only given for a line with a level stretch, so not for a sloped one, or one that
   turns from heating straight to cooling.
 - A typical error of up to 0.5% of the period's mean daily energy, plus 0.001 kWh, is too small to
@@ -48,7 +66,8 @@
 - A shape other than flat is only tried with 3 days for each number that it fits, so two bends
   need 15.
 - When two bends are refused because too few days lie beyond one, those days are drawn, but the
-  other bend is fitted without them. If that leaves no bend with enough days, the line has none.
+  other bend is fitted without them. If that leaves no bend with enough days, the line has none. The
+  margin widens to cover any of those days that are in the shared weather.
 - Otherwise a line is fitted to all of its period's days, including those that the comparison leaves
   out.
 - A difference of 0.05 kWh a day or less is never called a clear change.
