@@ -1,32 +1,7 @@
 # Notes
 
 ## Open questions about the spec
-- **What if heating runs on every day of a period?** The spec lists flat, one-bend and two-bend
-  lines. A cold winter on its own is a plain slope, and a bend forced onto it would label a start of
-  heating that nobody saw. So a sloped line with no bend is tried too, and it gets no label.
-- **How many are "too many" missing hours, and "enough" days?** The spec gives no numbers. A day may
-  lack 2 hours, and a bend needs 10 days on each side. Options change both.
-- **What has a period "actually seen"?** Taken strictly: a temperature that lies between the
-  period's coldest and warmest days, and also within 1 °C (1.8 °F) of one of its days. So a period
-  of January and July hasn't seen April.
-- **Should the compared lines be fitted to the shared days alone?** Each is its whole period's line,
-  as the chart draws it, so days that only one period saw still pull it. For an unchanged home with
-  backup heat and a winter 6 °C milder, the estimate averages a 4% saving. The margin covers that,
-  so it's seldom announced. Fitting again would cut the pull, and put two more lines on the chart.
-- **Is a missing hour like the day's others?** It's taken to be, and the report doesn't say how many
-  days had one. If the example home's meter lost its two peak hours on every day of a second,
-  identical year, that would be announced as a 2.9% saving. The alternatives are to fill an hour from
-  the same hour of nearby days, or to warn when the periods' gaps differ.
-- **Is a whole day of 0 kWh a reading or an outage?** It's taken as a reading, since a meter on the
-  heating alone has such days. A logger that writes 0 on one day in 20 shows a 5% saving.
-- **Should yesterday's temperature count?** The spec has only the day's own. In a heavy home, where
-  yesterday's has 40% of the effect, a winter 3 °C milder looks like a 2% saving, which is announced
-  in about a quarter of trials. The alternative is to plot a weighted mean of both days.
-- **Should a bend need more than days on each side?** That's all that's asked, so a label can be
-  wrong in three ways. In a winter alone, the start of backup heat is labeled as the start of
-  heating. January and July alone get a turn from heating to cooling in weather that they never saw.
-  And habits that last a week or so earn a false bend in nearly one year in ten, since the choice of
-  shape takes days to be independent. Stricter rules would also refuse some real bends.
+None.
 
 ## Rules that must always hold
 1. A day with too many missing hours is never used, and every day that's left out is counted.
@@ -36,6 +11,8 @@
 5. Savings come only from temperatures that both periods saw.
 6. Milder weather isn't passed off as a saving.
 7. The chart shows the same days, bends and numbers as the report.
+8. Every hour that's filled in is counted.
+9. A labeled bend is in weather that its period saw, or a note says that it isn't.
 
 ## Other rules that a user would notice
 - A bad row stops the run, and is named by its line. That includes a repeated hour, a time that isn't
@@ -47,6 +24,16 @@
 - When the clocks change, the 23-hour day has one missing hour, and both it and the 25-hour day are
   scaled to 24 hours. A day has 25 hours to be missing from if the offsets in its own rows go back.
 - A date with no rows, between the file's first date and its last, counts as excluded.
+- A missing hour in a day that's used is taken to be like the day's others.
+- A day of 0 kWh is a reading, and not an outage. A note counts the used days that are exactly 0,
+  with each hour read to a millionth of a kWh.
+- The notes come in this order: excluded days, filled hours, days of 0 kWh, refused lines, unseen
+  bends. Unseen bends go Before first, and coldest first. Only the note on excluded days is given
+  when there's nothing to count.
+- In a note, one hour or day is singular, and every count has commas from 1,000.
+- A period saw a temperature that lies between its coldest and warmest days, and also within 1 °C
+  (1.8 °F) of one of its days. A bend in weather that it didn't see keeps its line and its label.
+- A period that heats on every day, or cools on every day, may get a sloped line, with no bend.
 - A period with no complete day is an error. Too little shared weather isn't: the report and the
   chart say that there's no estimate.
 - A bend is placed where it fits best, and is refused if too few days lie beyond it. It isn't moved
