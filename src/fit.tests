@@ -81,6 +81,20 @@ test "the labeled bends are the home's own, for exactly the ramps that have enou
   expect choose(home.exact_days(weather), 10).line.bends() == bends
 }
 
+test "a few days that turn the other way don't bend a straight season" {
+  // The season never levels off, so any bend in it would come from those days alone.
+  (few, slope, direction) = (each(1..=9), each(1..=5), each(1, -1))
+  weather = spread(-15.0, 0.0, 61) + spread(1.0, 5.0, 9).first_items(few)
+  days = days_of(weather.map(temperature => temperature * direction), temperature => {
+    beyond = as_float(temperature * direction)
+    10.0 + 2.0 * max(-beyond, 0.0) + F64(slope) * max(beyond - 2.0, 0.0)
+  })
+
+  fit = choose(days, 10)
+  expect fit.refused is not none
+  expect fit.line.bends().is_empty()
+}
+
 test "a home that goes straight from heating to cooling has one bend" {
   days = days_of(full_year, temperature => 10.0 + (as_float(temperature) - 18.0).abs())
   expect choose(days, 10).line.bends() == [Bend { kind: :changeover, temperature: 18.0 }]

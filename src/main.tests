@@ -172,3 +172,63 @@ test "the options are held to their ranges" with scenarios {
     expect run_command("short.csv --change 2026-01-04 {option}").exit_code == exit_code
   })
 }
+
+// Alike rows, from the hour `first` to the hour `last`. A blank `kwh` makes them missing.
+fn hour_rows(date: Str, first: Int, last: Int, kwh: Str, degrees: Int, offset: Str = "") -> Text {
+  var rows = ""
+  for hour in first..=last {
+    rows.add("{date}T{hour.zero_pad(2)}:00{offset},{kwh},{degrees}\n")
+  }
+
+  rows
+}
+
+// Whole days on each side of 2025-07-01. Each is its temperature, and the kWh of each of its hours.
+fn day_rows(before: [(Int, F64)], after: [(Int, F64)]) -> Text {
+  change = time.Date { year: 2025, month: 7, day: 1 }
+  var rows = ""
+  for index, (degrees, kwh) in before + after {
+    date = change.plus_days(index - before.size) else panic("that's a date")
+    rows.add(hour_rows("{date}", 0, 23, "{kwh}", degrees))
+  }
+
+  rows
+}
+
+// Expects exactly this report, and each of its notes in the chart.
+fn expect_report(rows: Str, options: Str, printed: Str) {
+  write_file("log.csv", "time,kwh,temp_c\n{rows}")
+  expect run_command("log.csv --svg chart.svg {options}") == CommandResult { stdout: printed }
+  saved = read_file("chart.svg") else panic("the chart was saved")
+  notes = printed.split_text("\n\n").last() else panic("a report has paragraphs")
+  for note in notes.lines() { expect saved.contains(">{note}<") }
+}
+
+test "a line has no bend if none is left without the days beyond a refused one" with scenarios {
+  cold = [(4, 1.14), (5, 1.18), (8, 1.1), (10, 1.08)]
+  mild = [(17, 1.01), (18, 1.0), (19, 1.0), (20, 1.0), (21, 1.0), (22, 1.0), (23, 1.0), (25, 0.95)]
+  hot = [(26, 1.0), (28, 1.05), (32, 1.08)]
+  rows = day_rows(cold[..] + mild + hot, [(15, 1.0)])
+  printed = """
+    No estimate: too little weather in common
+      both periods saw: no temperature
+      days in that weather: 0 before and 0 after
+      as metered: from 24.9 to 24.0, which is 0.9 kWh a day less (3.8%)
+      same weather: needs 4 days from each period
+
+    Before: 2025-06-16 to 2025-06-30, 15 days at 4.0 to 32.0 °C
+      shape: sloped, with no bend
+      0.12 kWh a day more for each °C colder
+      a typical day is 1.1 kWh off the line
+
+    After: 2025-07-01 to 2025-07-01, 1 day at 15.0 °C
+      shape: flat
+      base load: 24.0 kWh a day
+      a typical day is 0.0 kWh off the line
+
+    No day was excluded: none has more than 2 hours missing.
+    Before: a line that bends at 18.4 °C and 25.0 °C was refused, as it needs 4 days on each side and between.
+
+    """
+  with_tool(() => expect_report(rows, "--change 2025-07-01 --min-days 4", printed))
+}
