@@ -232,3 +232,34 @@ test "a line has no bend if none is left without the days beyond a refused one" 
     """
   with_tool(() => expect_report(rows, "--change 2025-07-01 --min-days 4", printed))
 }
+
+test "the hour that the clocks skip in spring isn't missing" with scenarios {
+  rows = hour_rows("2025-03-09", 0, 1, "1", 5, "-05:00")
+    + hour_rows("2025-03-09", 3, 23, "1", 5, "-04:00")
+    + hour_rows("2026-03-07", 0, 23, "0.5", 5, "-05:00")
+    + hour_rows("2026-03-08", 0, 1, "0.5", 5, "-05:00")
+    + hour_rows("2026-03-08", 3, 9, "0.5", 5, "-04:00")
+    + hour_rows("2026-03-08", 10, 10, "", 5, "-04:00")
+    + hour_rows("2026-03-08", 11, 23, "0.5", 5, "-04:00")
+  printed = """
+    No estimate: too little weather in common
+      both periods saw: 5.0 °C
+      days in that weather: 1 before and 1 after
+      as metered: from 24.0 to 12.0, which is 12.0 kWh a day less (50.0%)
+      same weather: needs 10 days from each period
+
+    Before: 2025-03-09 to 2025-06-30, 1 day at 5.0 °C
+      shape: flat
+      base load: 24.0 kWh a day
+      a typical day is 0.0 kWh off the line
+
+    After: 2025-07-01 to 2026-03-08, 1 day at 5.0 °C
+      shape: flat
+      base load: 12.0 kWh a day
+      a typical day is 0.0 kWh off the line
+
+    Excluded 363 days with more than 0 hours missing: 113 before and 250 after. That includes 362 days with no rows at all.
+
+    """
+  with_tool(() => expect_report(rows, "--change 2025-07-01 --max-missing 0", printed))
+}
