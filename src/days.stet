@@ -111,6 +111,28 @@ fn mean_day(date: time.Date, readings: [Reading]) -> Day {
   Day { date, temperature, kwh }
 }
 
+// The clocks jump over the hour `skipped`, or don't change if that's 24. The rest are measured.
+spec fn only_skips(skipped: Int, readings: [Reading]) -> Bool {
+  (every hour in 0..24 {
+    hour == skipped
+      or any reading in readings { reading.hour == hour and reading.measurement is not none }
+  })
+    and any first in readings {
+      every reading in readings {
+        reading.offset_minutes == first.offset_minutes + if reading.hour > skipped { 60 } else { 0 }
+      }
+    }
+}
+
+// An ordinary day, or the day of a clock change, with a measurement for each hour that passed. This
+// doesn't use `hours_in_day`, so that a slip there can't change both.
+spec fn is_fully_measured(readings: [Reading]) -> Bool {
+  only_skips(24, readings)
+    or (any skipped in 1..23 { only_skips(skipped, readings) })
+    or (hours_unmeasured(readings, 24) == 0
+      and readings.count(reading => reading.measurement is not none) >= 25)
+}
+
 // Returns the day that one date's readings make, unless too many of its hours are missing.
 fn complete_day(date: time.Date, readings: [Reading], max_missing: MissingHours) -> Day? {
   claim (result is none) == (hours_lacking(readings) > max_missing)
@@ -121,6 +143,8 @@ fn complete_day(date: time.Date, readings: [Reading], max_missing: MissingHours)
     readings.count(reading => reading.measurement is not none)
       >= hours_in_day(readings) - max_missing
   }
+
+  claim if is_fully_measured(readings) { result is not none }
 
   if missing_hours(readings) > max_missing { return none }
   mean_day(date, readings)

@@ -121,3 +121,30 @@ test "a day of 25 hours is used exactly when few enough of them are missing" (ro
   expect complete_days(hours, missing).size == 1
   if missing > 0 { expect complete_days(hours, missing - 1).is_empty() }
 }
+
+// A row for each hour that passes in a day whose clocks move by `shift` hours, after `elapsed`
+// hours.
+fn clock_change_day(shift: Int, elapsed: Int, offset_minutes: Int) -> List<Reading> {
+  List.filled_by(24 - shift, index => {
+    moved = if index < elapsed { 0 } else { shift }
+    Reading { ..measured_hours(5, 24)[index + moved], offset_minutes: offset_minutes + 60 * moved }
+  })
+}
+
+type Elapsed = Int where 1 <= it <= 22
+
+test "a day only lacks hours that passed, however its clocks change" (
+  elapsed: Elapsed,
+  offset_minutes: i8,
+  gaps: List<u8>,
+) {
+  var hours = clock_change_day(each(-1, 0, 1), elapsed, offset_minutes)
+  for gap in gaps { hours[Int(gap) % hours.size].measurement = none }
+  if each(false, true) { hours.reverse() }
+
+  missing = hours.count(reading => reading.measurement is none)
+  for max_missing in 0..24 {
+    expect complete_days(hours, max_missing).map(day => day.kwh)
+      == if missing <= max_missing and missing < hours.size { [36.0] } else { [] }
+  }
+}
