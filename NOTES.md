@@ -1,7 +1,9 @@
 # Notes
 
 ## Open questions about the spec
-None.
+- **Should a day whose clocks go forward by two hours have 22?** "An hour or more" gives it 23, and
+  that's what is built. So it lacks one hour even when it's fully measured, and `--max-missing 0`
+  excludes it, which rule 8 would forbid. Today only an Antarctic station changes its clocks that way.
 
 ## Rules that must always hold
 1. A day with too many missing hours is never used, and every day that's left out is counted.
@@ -11,7 +13,8 @@ None.
 5. Savings come only from temperatures that both periods saw.
 6. Milder weather isn't passed off as a saving.
 7. The chart shows the same days, bends and numbers as the report.
-8. Every hour that's filled in is counted.
+8. Every hour that's filled in is counted, and a fully measured day whose offsets show its length is
+   never excluded.
 9. A labeled bend is in weather that its period saw, or a note says that it isn't.
 
 ## Other rules that a user would notice
@@ -21,8 +24,10 @@ None.
   such as -999 are refused, and so is a net meter's export of solar power.
 - Columns may come in any order and case, and other columns are ignored, even if they share a name.
 - A row belongs to the date that's written in it, whatever its offset.
-- When the clocks change, the 23-hour day has one missing hour, and both it and the 25-hour day are
-  scaled to 24 hours. A day has 25 hours to be missing from if the offsets in its own rows go back.
+- A day has 25 hours to be missing from if the offsets in its own rows go back by an hour or more, or
+  else 23 if they go forward by that much. Both are scaled to 24 hours. Any other day has 24, so a
+  skipped hour counts as missing if the file has no offsets, or the clocks change at midnight.
+- A day with no measured hour is always excluded.
 - A date with no rows, between the file's first date and its last, counts as excluded.
 - A missing hour in a day that's used is taken to be like the day's others.
 - A day of 0 kWh is a reading, and not an outage. A note counts the used days that are exactly 0,

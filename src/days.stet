@@ -62,7 +62,8 @@ spec fn hours_unmeasured(readings: [Reading], until: Int) -> Int {
   })
 }
 
-// A day has 25 hours if its offsets show that the clocks went back.
+// A day has 25 hours if its offsets show that the clocks went back, or else 23 if they went
+// forward.
 spec fn hours_in_day(readings: [Reading]) -> Int {
   went_back = any early in readings {
     any late in readings {
@@ -70,12 +71,19 @@ spec fn hours_in_day(readings: [Reading]) -> Int {
     }
   }
 
-  if went_back { 25 } else { 24 }
+  went_forward = any early in readings {
+    any late in readings {
+      early.hour < late.hour and late.offset_minutes - early.offset_minutes >= 60
+    }
+  }
+
+  if went_back { 25 } else if went_forward { 23 } else { 24 }
 }
 
 spec fn hours_lacking(readings: [Reading]) -> Int {
+  skipped = if hours_in_day(readings) == 23 { 1 } else { 0 }
   max(
-    hours_unmeasured(readings, 24),
+    max(hours_unmeasured(readings, 24) - skipped, 0),
     hours_in_day(readings) - readings.count(reading => reading.measurement is not none),
   )
 }
@@ -88,7 +96,20 @@ fn clocks_went_back(readings: [Reading]) -> Bool {
   })
 }
 
-// Each hour on the clock needs a measurement, and so does the one that's repeated in autumn.
+fn clocks_went_forward(readings: [Reading]) -> Bool {
+  readings.any(early => {
+    readings.any(
+      late => early.hour < late.hour and late.offset_minutes - early.offset_minutes >= 60
+    )
+  })
+}
+
+fn day_length(readings: [Reading]) -> Int {
+  if clocks_went_back(readings) { 25 } else if clocks_went_forward(readings) { 23 } else { 24 }
+}
+
+// Each hour on the clock needs a measurement, except the one that's skipped in spring. So does the
+// one that's repeated in autumn.
 fn missing_hours(readings: [Reading]) -> Int {
   claim result == hours_lacking(readings)
 
@@ -97,7 +118,8 @@ fn missing_hours(readings: [Reading]) -> Int {
     if not has_measurement(readings, hour) { missing += 1 }
   }
 
-  length = if clocks_went_back(readings) { 25 } else { 24 }
+  length = day_length(readings)
+  if length == 23 and missing > 0 { missing -= 1 }
   max(missing, length - readings.count(reading => reading.measurement is not none))
 }
 
@@ -133,9 +155,14 @@ spec fn is_fully_measured(readings: [Reading]) -> Bool {
       and readings.count(reading => reading.measurement is not none) >= 25)
 }
 
+spec fn has_enough_hours(readings: [Reading], max_missing: Int) -> Bool {
+  hours_lacking(readings) <= max_missing
+    and any reading in readings { reading.measurement is not none }
+}
+
 // Returns the day that one date's readings make, unless too many of its hours are missing.
 fn complete_day(date: time.Date, readings: [Reading], max_missing: MissingHours) -> Day? {
-  claim (result is none) == (hours_lacking(readings) > max_missing)
+  claim (result is not none) == has_enough_hours(readings, max_missing)
   claim if result is some(day) { day.date == date }
 
   // However the missing hours are counted, a day that's used has all the rest.
@@ -144,15 +171,20 @@ fn complete_day(date: time.Date, readings: [Reading], max_missing: MissingHours)
       >= hours_in_day(readings) - max_missing
   }
 
-  claim if is_fully_measured(readings) { result is not none }
+  claim if is_fully_measured(readings) { result is not none } by {
+    full_day_lacks_nothing(readings)
+  }
 
   if missing_hours(readings) > max_missing { return none }
+
+  // A 23-hour day can lack every hour, and still be within the limit.
+  if readings.all(reading => reading.measurement is none) { return none }
   mean_day(date, readings)
 }
 
 pub spec fn is_complete(date: time.Date, hours: [Reading], max_missing: Int) -> Bool {
   opaque
-  hours_lacking(hours.filter(reading => reading.date == date)) <= max_missing
+  has_enough_hours(hours.filter(reading => reading.date == date), max_missing)
 }
 
 // `days` has each complete date of `hours` once, and no other date.

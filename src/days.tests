@@ -148,3 +148,11 @@ test "a day only lacks hours that passed, however its clocks change" (
       == if missing <= max_missing and missing < hours.size { [36.0] } else { [] }
   }
 }
+
+test "a day is an hour shorter if its offsets go forward by an hour or more" {
+  (minutes, measured, missing) =
+    each((30, 23, 1), (59, 23, 1), (60, 23, 0), (90, 24, 0), (120, 22, 1))
+  var hours = measured_hours(5, 2) + measured_hours(5, 24).last_items(measured - 2)
+  for edit reading in hours[2..] { reading.offset_minutes = minutes }
+  expect missing_hours(hours) == missing
+}
