@@ -18,7 +18,7 @@ test "a whole day has its total energy and its mean temperature" {
 
 test "missing hours don't pass for a saving" {
   expect complete_days(measured_hours(5, 22), 2)
-    == [Day { date: january(5), temperature: 10.5, kwh: 36.0 }]
+    == [Day { date: january(5), temperature: 10.5, kwh: 36.0, filled_hours: 2 }]
 }
 
 test "one missing hour too many excludes the day" {
@@ -97,6 +97,7 @@ test "a day's numbers come from its measured hours alone" (rows: [Row; 24]) {
   days = complete_days(hours, 23)
   expect days.size == if count == 0.0 { 1 } else { 2 }
   if days is [day, _] {
+    expect F64(day.filled_hours) == 24.0 - count
     expect (day.kwh - 24.0 * total_kwh / count).abs() <= 1e-9
     expect (F64(day.temperature.units) - 10.0 * total_degrees / count).abs() <= 0.5
   }
@@ -144,8 +145,8 @@ test "a day only lacks hours that passed, however its clocks change" (
 
   missing = hours.count(reading => reading.measurement is none)
   for max_missing in 0..24 {
-    expect complete_days(hours, max_missing).map(day => day.kwh)
-      == if missing <= max_missing and missing < hours.size { [36.0] } else { [] }
+    expect complete_days(hours, max_missing).map(day => (day.kwh, day.filled_hours))
+      == if missing <= max_missing and missing < hours.size { [(36.0, missing)] } else { [] }
   }
 }
 

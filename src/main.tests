@@ -263,3 +263,73 @@ test "the hour that the clocks skip in spring isn't missing" with scenarios {
     """
   with_tool(() => expect_report(rows, "--change 2025-07-01 --max-missing 0", printed))
 }
+
+test "filled hours go by each day's own length, and only in the days that are used" with scenarios {
+  rows = hour_rows("2025-03-09", 0, 1, "1", 5, "-05:00")
+    + hour_rows("2025-03-09", 3, 9, "1", 5, "-04:00")
+    + hour_rows("2025-03-09", 10, 11, "", 5, "-04:00")
+    + hour_rows("2025-03-09", 12, 23, "1", 5, "-04:00")
+    + hour_rows("2025-11-02", 0, 1, "0.5", 5, "-04:00")
+    + hour_rows("2025-11-02", 1, 1, "", 5, "-05:00")
+    + hour_rows("2025-11-02", 2, 23, "0.5", 5, "-05:00")
+    + hour_rows("2025-11-03", 0, 3, "0.5", 5, "-05:00")
+    + hour_rows("2025-11-03", 4, 6, "", 5, "-05:00")
+    + hour_rows("2025-11-03", 7, 23, "0.5", 5, "-05:00")
+  printed = """
+    No estimate: too little weather in common
+      both periods saw: 5.0 °C
+      days in that weather: 1 before and 1 after
+      as metered: from 24.0 to 12.0, which is 12.0 kWh a day less (50.0%)
+      same weather: needs 10 days from each period
+
+    Before: 2025-03-09 to 2025-06-30, 1 day at 5.0 °C
+      shape: flat
+      base load: 24.0 kWh a day
+      a typical day is 0.0 kWh off the line
+
+    After: 2025-07-01 to 2025-11-03, 1 day at 5.0 °C
+      shape: flat
+      base load: 12.0 kWh a day
+      a typical day is 0.0 kWh off the line
+
+    Excluded 238 days with more than 2 hours missing: 113 before and 125 after. That includes 237 days with no rows at all.
+    Filled in 3 missing hours: 2 before and 1 after.
+
+    """
+  with_tool(() => expect_report(rows, "--change 2025-07-01", printed))
+}
+
+test "a saving that comes from lost peak hours has a note that counts them" with scenarios {
+  var rows = ""
+  for index in 0..3 {
+    for (date, peak) in [("2025-06-{28 + index}", "4"), ("2025-07-0{1 + index}", "")] {
+      rows.add(hour_rows(date, 0, 16, "1", 4 + index))
+      rows.add(hour_rows(date, 17, 18, peak, 4 + index))
+      rows.add(hour_rows(date, 19, 23, "1", 4 + index))
+    }
+  }
+
+  printed = """
+    In the same weather, the home used 6.0 kWh a day less (20.0%)
+      both periods saw: 4.0 to 6.0 °C
+      days in that weather: 3 before and 3 after
+      as metered: from 30.0 to 24.0, which is 6.0 kWh a day less (20.0%)
+      same weather: from 30.0 to 24.0, which is 6.0 kWh a day less (20.0%)
+      saving, with about 95% confidence: 6.0 to 6.0 kWh a day
+
+    Before: 2025-06-28 to 2025-06-30, 3 days at 4.0 to 6.0 °C
+      shape: flat
+      base load: 30.0 kWh a day
+      a typical day is 0.0 kWh off the line
+
+    After: 2025-07-01 to 2025-07-03, 3 days at 4.0 to 6.0 °C
+      shape: flat
+      base load: 24.0 kWh a day
+      a typical day is 0.0 kWh off the line
+
+    No day was excluded: none has more than 2 hours missing.
+    Filled in 6 missing hours: 0 before and 6 after.
+
+    """
+  with_tool(() => expect_report(rows, "--change 2025-07-01 --min-days 3", printed))
+}

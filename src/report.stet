@@ -17,12 +17,16 @@ pub fn bend_label(bend: Bend, scale: Scale) -> Text {
   "{bend.kind.label} {scale.show(bend.temperature)}"
 }
 
+fn by_period(before: Int, after: Int) -> Text {
+  "{before.with_commas()} before and {after.with_commas()} after"
+}
+
 fn exclusion_note(study: Study) -> Text {
   (before, after) = (study.before.period.excluded_days(), study.after.period.excluded_days())
   reason = "more than {study.rules.max_missing.with_noun("hour", "hours")} missing"
   if before + after == 0 { return "No day was excluded: none has {reason}." }
 
-  note = "Excluded {day_count(before + after)} with {reason}: {before} before and {after} after."
+  note = "Excluded {day_count(before + after)} with {reason}: {by_period(before, after)}."
 
   // A file of two winters leaves out the summer on purpose, which shouldn't read as a faulty meter.
   absent = study.before.period.days_without_rows() + study.after.period.days_without_rows()
@@ -31,6 +35,12 @@ fn exclusion_note(study: Study) -> Text {
   } else {
     "{note} That includes {day_count(absent)} with no rows at all."
   }
+}
+
+fn filling_note(study: Study) -> Text? {
+  (before, after) = (study.before.period.filled_hours(), study.after.period.filled_hours())
+  if before + after == 0 { return none }
+  "Filled in {(before + after).with_noun("missing hour")}: {by_period(before, after)}."
 }
 
 fn refusal_note(name: Str, signature: Signature, study: Study) -> Text? {
@@ -43,6 +53,7 @@ fn refusal_note(name: Str, signature: Signature, study: Study) -> Text? {
 
 pub fn notes(study: Study) -> List<Text> {
   var lines: List<Text> = [exclusion_note(study)]
+  if filling_note(study) is some(note) { lines.push(note) }
   if refusal_note("Before", study.before, study) is some(note) { lines.push(note) }
   if refusal_note("After", study.after, study) is some(note) { lines.push(note) }
   lines
