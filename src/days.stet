@@ -55,6 +55,9 @@ pub fn Period.days_without_rows(self) -> Int { @length() - @logged_dates }
 
 pub fn Period.filled_hours(self) -> Int { @days.sum(day => day.filled_hours) }
 
+// The file can't tell these from an outage that was logged as 0.
+pub fn Period.zero_days(self) -> Int { @days.count(day => day.kwh == 0.0) }
+
 fn has_measurement(readings: [Reading], hour: Int) -> Bool {
   readings.any(reading => reading.hour == hour and reading.measurement is not none)
 }

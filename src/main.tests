@@ -333,3 +333,40 @@ test "a saving that comes from lost peak hours has a note that counts them" with
     """
   with_tool(() => expect_report(rows, "--change 2025-07-01 --min-days 3", printed))
 }
+
+test "a used day of exactly 0 kWh is kept, and counted in a note" with scenarios {
+  rows = hour_rows("2025-06-29", 0, 23, "1", 5)
+    + hour_rows("2025-06-30", 0, 6, "0", 5)
+    + hour_rows("2025-06-30", 7, 7, "0.024", 5)
+    + hour_rows("2025-06-30", 8, 23, "0", 5)
+    + hour_rows("2025-07-01", 0, 23, "0.5", 5)
+    + hour_rows("2025-07-02", 0, 2, "0", 5)
+    + hour_rows("2025-07-02", 3, 3, "", 5)
+    + hour_rows("2025-07-02", 4, 23, "0", 5)
+    + hour_rows("2025-07-03", 0, 2, "0", 5)
+    + hour_rows("2025-07-03", 3, 5, "", 5)
+    + hour_rows("2025-07-03", 6, 23, "0", 5)
+  printed = """
+    No estimate: too little weather in common
+      both periods saw: 5.0 °C
+      days in that weather: 2 before and 2 after
+      as metered: from 12.0 to 6.0, which is 6.0 kWh a day less (50.0%)
+      same weather: needs 10 days from each period
+
+    Before: 2025-06-29 to 2025-06-30, 2 days at 5.0 °C
+      shape: flat
+      base load: 12.0 kWh a day
+      a typical day is 12.0 kWh off the line
+
+    After: 2025-07-01 to 2025-07-03, 2 days at 5.0 °C
+      shape: flat
+      base load: 6.0 kWh a day
+      a typical day is 6.0 kWh off the line
+
+    Excluded 1 day with more than 2 hours missing: 0 before and 1 after.
+    Filled in 1 missing hour: 0 before and 1 after.
+    Kept 1 day that read 0 kWh: 0 before and 1 after.
+
+    """
+  with_tool(() => expect_report(rows, "--change 2025-07-01", printed))
+}

@@ -43,6 +43,12 @@ fn filling_note(study: Study) -> Text? {
   "Filled in {(before + after).with_noun("missing hour")}: {by_period(before, after)}."
 }
 
+fn zero_note(study: Study) -> Text? {
+  (before, after) = (study.before.period.zero_days(), study.after.period.zero_days())
+  if before + after == 0 { return none }
+  "Kept {day_count(before + after)} that read 0 kWh: {by_period(before, after)}."
+}
+
 fn refusal_note(name: Str, signature: Signature, study: Study) -> Text? {
   bends = (try signature.fit.refused).bends()
   places = bends.map(bend => study.scale.show(bend.temperature)).join(" and ")
@@ -54,6 +60,7 @@ fn refusal_note(name: Str, signature: Signature, study: Study) -> Text? {
 pub fn notes(study: Study) -> List<Text> {
   var lines: List<Text> = [exclusion_note(study)]
   if filling_note(study) is some(note) { lines.push(note) }
+  if zero_note(study) is some(note) { lines.push(note) }
   if refusal_note("Before", study.before, study) is some(note) { lines.push(note) }
   if refusal_note("After", study.after, study) is some(note) { lines.push(note) }
   lines

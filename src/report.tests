@@ -1,4 +1,5 @@
-import ./homes { Home, scattered_days, spread, study_of }
+import ./homes { Home, nth_date, scattered_days, spread, study_of }
+import ./readings
 
 test change_text {
   20.0, 15.0 => "5.0 kWh a day less (25.0%)"
@@ -85,4 +86,16 @@ test "a base load is the home's own, and is given if enough days used just that"
   facts = line_facts(homes.signature_of(days).fit.line, :celsius)
   expect facts.filter(fact => fact.starts_with("base load"))
     == if mild >= 10 { ["base load: 10.0 kWh a day"] } else { [] }
+}
+
+test "every count in a note has commas from 1,000" {
+  // Every other date has one row. The first uses next to nothing, and the rest use nothing at all.
+  var log = "time,kwh,temp_c\n{nth_date(0)}T00:00,0.000001,5\n"
+  for index in 1..2003 { log.add("{nth_date(2 * index)}T00:00,0,5\n") }
+  rules = study.Rules { change: nth_date(2002), max_missing: 23, min_days: 10 }
+  expect notes(Study(readings.parse(log), rules)) == [
+    "Excluded 2,002 days with more than 23 hours missing: 1,001 before and 1,001 after. That includes 2,002 days with no rows at all.",
+    "Filled in 46,069 missing hours: 23,023 before and 23,046 after.",
+    "Kept 2,002 days that read 0 kWh: 1,000 before and 1,002 after.",
+  ]
 }
