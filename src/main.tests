@@ -370,3 +370,33 @@ test "a used day of exactly 0 kWh is kept, and counted in a note" with scenarios
     """
   with_tool(() => expect_report(rows, "--change 2025-07-01", printed))
 }
+
+test "a bend in weather that nobody saw keeps its label, and gets a note" with scenarios {
+  winter = [(0, 2.0), (1, 1.9), (2, 1.8), (3, 1.7), (4, 1.6), (5, 1.5)]
+  summer = [(25, 0.9), (26, 1.0), (27, 1.1), (28, 1.2), (29, 1.3), (30, 1.4)]
+  rows = day_rows(winter[..] + summer, [(3, 1.0)])
+  printed = """
+    No estimate: too little weather in common
+      both periods saw: 3.0 °C
+      days in that weather: 1 before and 1 after
+      as metered: from 34.8 to 24.0, which is 10.8 kWh a day less (31.0%)
+      same weather: needs 3 days from each period
+
+    Before: 2025-06-19 to 2025-06-30, 12 days at 0.0 to 30.0 °C
+      shape: one bend, from heating to cooling
+      heating turns to cooling at 18.0 °C
+      2.40 kWh a day more for each °C colder
+      2.40 kWh a day more for each °C warmer
+      a typical day is 0.0 kWh off the line
+
+    After: 2025-07-01 to 2025-07-01, 1 day at 3.0 °C
+      shape: flat
+      base load: 24.0 kWh a day
+      a typical day is 0.0 kWh off the line
+
+    No day was excluded: none has more than 2 hours missing.
+    Before: the bend at 18.0 °C is in weather that this period never saw.
+
+    """
+  with_tool(() => expect_report(rows, "--change 2025-07-01 --min-days 3", printed))
+}

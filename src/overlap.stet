@@ -17,7 +17,7 @@ pub spec fn seen_by(days: [Day], other: [Day], reach: Temperature) -> [Temperatu
   days.map(day => day.temperature).filter(temperature => saw(other, temperature, reach))
 }
 
-fn has_seen(days: [Day], temperature: Temperature, reach: Temperature) -> Bool {
+pub fn has_seen(days: [Day], temperature: Temperature, reach: Temperature) -> Bool {
   claim result == saw(days, temperature, reach)
 
   days.any(day => temperature - reach <= day.temperature <= temperature + reach)

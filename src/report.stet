@@ -3,7 +3,7 @@ import ./days { mean_kwh, temperature_span }
 import ./fit { Signature }
 import ./line { Bend, Line, Ramp }
 import ./savings { Estimate }
-import ./study { Study }
+import ./study { Study, unseen_bends }
 import ./units { Scale }
 
 pub fn day_count(count: Int) -> Text { count.with_noun("day", "days") }
@@ -57,13 +57,27 @@ fn refusal_note(name: Str, signature: Signature, study: Study) -> Text? {
   "{name}: a line that bends at {places} was refused, as it needs {need}."
 }
 
+fn unseen_note(name: Str, bend: Bend, scale: Scale) -> Text {
+  "{name}: the bend at {scale.show(bend.temperature)} is in weather that this period never saw."
+}
+
 pub fn notes(study: Study) -> List<Text> {
+  claim every bend in unseen_bends(study.before, study.scale) {
+    result.has(unseen_note("Before", bend, study.scale))
+  }
+
+  claim every bend in unseen_bends(study.after, study.scale) {
+    result.has(unseen_note("After", bend, study.scale))
+  }
+
   var lines: List<Text> = [exclusion_note(study)]
   if filling_note(study) is some(note) { lines.push(note) }
   if zero_note(study) is some(note) { lines.push(note) }
   if refusal_note("Before", study.before, study) is some(note) { lines.push(note) }
   if refusal_note("After", study.after, study) is some(note) { lines.push(note) }
   lines
+    + unseen_bends(study.before, study.scale).map(bend => unseen_note("Before", bend, study.scale))
+    + unseen_bends(study.after, study.scale).map(bend => unseen_note("After", bend, study.scale))
 }
 
 fn slope_text(ramp: Ramp, direction: Str, scale: Scale) -> Text {

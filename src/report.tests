@@ -1,5 +1,6 @@
 import ./homes { Home, nth_date, scattered_days, spread, study_of }
 import ./readings
+import ./units { Temperature }
 
 test change_text {
   20.0, 15.0 => "5.0 kWh a day less (25.0%)"
@@ -97,5 +98,35 @@ test "every count in a note has commas from 1,000" {
     "Excluded 2,002 days with more than 23 hours missing: 1,001 before and 1,001 after. That includes 2,002 days with no rows at all.",
     "Filled in 46,069 missing hours: 23,023 before and 23,046 after.",
     "Kept 2,002 days that read 0 kWh: 1,000 before and 1,002 after.",
+  ]
+}
+
+test "a bend is seen from a day within 1 °C or 1.8 °F, in its own period" {
+  (scale, reach) = each((Scale.celsius, 10), (Scale.fahrenheit, 18))
+  direction = each(-1, 1)
+  [near, far] = [reach, reach + 1].map(distance => {
+    nearest = Temperature.units(150 + direction * distance)
+    Home { heating: 2.0 }.exact_days(spread(0.0, 9.0, 10) + [nearest] + spread(20.0, 29.0, 10))
+  }) else panic("there are two")
+
+  unseen = "the bend at 15.0 {scale.symbol} is in weather that this period never saw."
+  expect notes(study_of(far, near, scale))[1..] == ["Before: {unseen}"]
+  expect notes(study_of(near, far, scale))[1..] == ["After: {unseen}"]
+}
+
+test "the notes come in their order, and a refused bend isn't also called unseen" {
+  home = Home { base: 0.0, heating: 2.0, cooling: 3.0 }
+  weather = spread(0.0, 9.0, 10) + spread(17.0, 20.0, 10) + spread(25.0, 34.0, 10)
+  logged = home.exact_days(weather + weather[..25])
+  log = homes.hourly_csv(logged).replace("2025-01-01T05:00,1.25,", "2025-01-01T05:00,,")
+  rules = study.Rules { change: nth_date(30), max_missing: 2, min_days: 10 }
+  expect notes(Study(readings.parse(log), rules)) == [
+    "No day was excluded: none has more than 2 hours missing.",
+    "Filled in 1 missing hour: 1 before and 0 after.",
+    "Kept 20 days that read 0 kWh: 10 before and 10 after.",
+    "After: a line that bends at 15.0 °C and 22.0 °C was refused, as it needs 10 days on each side and between.",
+    "Before: the bend at 15.0 °C is in weather that this period never saw.",
+    "Before: the bend at 22.0 °C is in weather that this period never saw.",
+    "After: the bend at 15.0 °C is in weather that this period never saw.",
   ]
 }

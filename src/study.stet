@@ -2,7 +2,8 @@
 import time
 import ./days { MissingHours }
 import ./fit { MinDays, Signature, is_supported }
-import ./overlap { saw, seen_by }
+import ./line { Bend }
+import ./overlap { has_seen, saw, seen_by }
 import ./readings { Readings }
 import ./savings { Comparison }
 import ./units { Scale, Temperature }
@@ -88,4 +89,17 @@ pub fn Study.new(readings: Readings, rules: Rules) -> Study {
   after = Signature(later, rules.min_days)
   comparison = savings.compare(before, after, readings.scale.reach, rules.min_days)
   Study { scale: readings.scale, rules, before, after, comparison }
+}
+
+// Returns the labeled bends that are in weather which their own period didn't see, from the
+// coldest.
+pub fn unseen_bends(signature: Signature, scale: Scale) -> List<Bend> {
+  claim every bend: Bend {
+    result.has(bend)
+      == (signature.fit.line.bends().has(bend)
+        and not saw(signature.period.days, bend.temperature, one_celsius_degree(scale)))
+  }
+
+  signature.fit.line.bends()
+    .filter(bend => not has_seen(signature.period.days, bend.temperature, scale.reach))
 }
