@@ -400,3 +400,62 @@ test "a bend in weather that nobody saw keeps its label, and gets a note" with s
     """
   with_tool(() => expect_report(rows, "--change 2025-07-01 --min-days 3", printed))
 }
+
+test "a sloped line counts as 0 in the weather where it runs below zero" with scenarios {
+  before = [(0, 1.2), (2, 1.0), (4, 0.8), (6, 0.6), (8, 0.4), (14, 0.0), (15, 0.0), (18, 0.0)]
+  rows = day_rows(before, [(14, 0.0), (15, 0.0), (17, 0.0), (18, 0.0)])
+  printed = """
+    In the same weather, there's no clear change in energy use
+      both periods saw: 14.0 to 16.0 °C, 17.0 to 18.0 °C
+      days in that weather: 3 before and 4 after
+      as metered: from 12.0 to 0.0, which is 12.0 kWh a day less (100.0%)
+      same weather: from 0.9 to 0.0, which is 0.9 kWh a day less (100.0%)
+      saving, with about 95% confidence: -8.2 to 10.0 kWh a day
+
+    Before: 2025-06-23 to 2025-06-30, 8 days at 0.0 to 18.0 °C
+      shape: sloped, with no bend
+      1.70 kWh a day more for each °C colder
+      a typical day is 2.4 kWh off the line
+
+    After: 2025-07-01 to 2025-07-04, 4 days at 14.0 to 18.0 °C
+      shape: flat
+      base load: 0.0 kWh a day
+      a typical day is 0.0 kWh off the line
+
+    No day was excluded: none has more than 2 hours missing.
+    Kept 7 days that read 0 kWh: 3 before and 4 after.
+
+    """
+  with_tool(() => expect_report(rows, "--change 2025-07-01 --min-days 3", printed))
+}
+
+test "a base load that's fitted below zero is given as 0" with scenarios {
+  cold = [(0, 2.7), (2, 2.34), (4, 1.98), (7, 1.6), (11, 0.8)]
+  mild = [(15, 0.0), (17, 0.0), (18, 0.0), (20, 0.0), (22, 0.0)]
+  rows = day_rows(cold[..] + mild, [(18, 0.05), (20, 0.05), (22, 0.05)])
+  printed = """
+    In the same weather, the home used 1.2 kWh a day more
+      both periods saw: 18.0 to 22.0 °C
+      days in that weather: 3 before and 3 after
+      as metered: from 22.6 to 1.2, which is 21.4 kWh a day less (94.7%)
+      same weather: from 0.0 to 1.2, which is 1.2 kWh a day more
+      saving, with about 95% confidence: -1.3 to -1.1 kWh a day
+
+    Before: 2025-06-21 to 2025-06-30, 10 days at 0.0 to 22.0 °C
+      shape: one bend, for heating
+      heating starts below 15.4 °C
+      base load: 0.0 kWh a day
+      4.24 kWh a day more for each °C colder
+      a typical day is 1.1 kWh off the line
+
+    After: 2025-07-01 to 2025-07-03, 3 days at 18.0 to 22.0 °C
+      shape: flat
+      base load: 1.2 kWh a day
+      a typical day is 0.0 kWh off the line
+
+    No day was excluded: none has more than 2 hours missing.
+    Kept 5 days that read 0 kWh: 5 before and 0 after.
+
+    """
+  with_tool(() => expect_report(rows, "--change 2025-07-01 --min-days 3", printed))
+}
