@@ -275,3 +275,36 @@ test "each range that both periods saw is clear, and only shaded if there's an e
     expect is_near(left + attribute(bands[index], "width"), pixel_by_labels(labels, "x", high), 0.2)
   }
 }
+
+// A meter on the heating, the cooling or both. It reads nothing on a mild day.
+fn submeter_days(edit rng: random.Rng) -> List<Day> {
+  home = Home { base: 0.0, heating: F64(rng.below(3)), cooling: F64(rng.below(3)) }
+  (low, high) = (Temperature.units(rng.below(200) - 50), Temperature.units(150 + rng.below(200)))
+  days_of(spread(low, high, 6 + rng.below(40)), at => home.kwh(at) * (0.7 + 0.6 * rng.float()))
+}
+
+fn submeter_study(seed: u32) -> Study {
+  var rng = random.new(seed)
+  before = submeter_days(edit rng)
+  after = submeter_days(edit rng)
+  study_of(before, after, min_days: 3 + rng.below(10))
+}
+
+test "no energy is printed or drawn below zero" (seed: u32) {
+  study = submeter_study(seed)
+  printed = report.text(study)
+  for fact in printed.lines() {
+    if fact.contains("base load: ") or fact.contains("same weather: ") { expect not fact.has('-') }
+  }
+
+  chart = svg(study)
+  lowest = elements(chart, "quiet end")[0]
+  expect number(wording(lowest)) == 0.0 and attribute(lowest, "y") == plot_bottom + 4.0
+  for element in chart.lines() {
+    if element.contains(" class='day ") {
+      expect center_of(element).y <= plot_bottom
+    } else if element.starts_with("<poly") or element.starts_with("<circle") {
+      expect points_of(element).all(point => point.y <= plot_bottom)
+    }
+  }
+}
