@@ -16,6 +16,7 @@
 8. Every hour that's filled in is counted, and a fully measured day whose offsets show its length is
    never excluded.
 9. A labeled bend is in weather that its period saw, or a note says that it isn't.
+10. No base load, estimate of use or drawn line is ever below zero.
 
 ## Other rules that a user would notice
 - A bad row stops the run, and is named by its line. That includes a repeated hour, a time that isn't
@@ -51,6 +52,10 @@
   heating to cooling.
 - A base load is only given for a line with a level stretch, so not for a sloped one, or one that
   turns from heating straight to cooling.
+- Wherever a line runs below zero, it's read as 0: in the base load, at each temperature of the
+  estimate before averaging, and in the chart. There the axis starts at 0, and the line runs along it,
+  with no mark or label where they meet. The fitting, the choice of shape, the typical error and the
+  margin's width go by the line as it was fitted.
 - A typical error of up to 0.5% of the period's mean daily energy, plus 0.001 kWh, is too small to
   count. A line earns no slope or bend by fitting more closely than that.
 - Of two adequate lines that are equally simple, the closer is taken.

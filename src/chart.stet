@@ -51,13 +51,11 @@ type Frame { x: Axis, y: Axis }
 
 fn Frame.new(study: Study) -> Frame {
   // Energy is drawn from zero, so that a small saving doesn't look large.
-  var least = 0.0, most = 0.0
+  var most = 0.0
   for side in Side.all {
     signature = side.signature(study)
     for day in signature.period.days {
-      fitted = signature.fit.line.kwh_at(day.temperature)
-      least = min(least, min(fitted, signature.fit.line.base))
-      most = max(most, max(day.kwh, fitted))
+      most = max(most, max(day.kwh, signature.fit.line.kwh_at(day.temperature)))
     }
   }
 
@@ -65,7 +63,7 @@ fn Frame.new(study: Study) -> Frame {
   (coldest, warmest) = (as_float(span.low), as_float(span.high))
   Frame {
     x: Axis { low: coldest - 1.0, high: warmest + 1.0, start: plot_left, end: plot_right },
-    y: Axis { low: least, high: most * 1.05 + 1.0, start: plot_bottom, end: plot_top },
+    y: Axis { low: 0.0, high: most * 1.05 + 1.0, start: plot_bottom, end: plot_top },
   }
 }
 
@@ -75,10 +73,8 @@ fn Frame.point(self, temperature: Temperature, kwh: F64) -> Point {
   Point { x: @x_of(temperature), y: @y.pixel(kwh) }
 }
 
-// Returns the line's ends and corners, within the span.
 fn Frame.path(self, line: Line, span: Span) -> List<Point> {
-  corners = line.bends().map(bend => bend.temperature).filter(corner => span.has(corner))
-  ([span.low] + corners + [span.high]).map(at => @point(at, line.kwh_at(at)))
+  line.outline(span).map(vertex => Point { x: @x.pixel(vertex.degrees), y: @y.pixel(vertex.kwh) })
 }
 
 // The plot is gray except where both periods saw the temperature. There the gap between the lines

@@ -308,3 +308,31 @@ test "no energy is printed or drawn below zero" (seed: u32) {
     }
   }
 }
+
+// Reads a drawn path's height at `x`. Rounding may put that just beyond its last point.
+fn height_at(path: [Point], x: F64) -> F64 {
+  next = path.find_where(point => point.x > x) else return path[path.size - 1].y
+  if next == 0 { return path[0].y }
+  (left, right) = (path[next - 1], path[next])
+  left.y + (right.y - left.y) * (x - left.x) / (right.x - left.x)
+}
+
+test "a line is drawn as fitted down to the axis, then along it, with no mark there" (seed: u32) {
+  study = submeter_study(seed)
+  (chart, frame) = (svg(study), Frame(study))
+  for side in Side.all {
+    signature = side.signature(study)
+    line = signature.fit.line
+    path = points_of(elements(chart, "fit {side.name}")[1])
+    for temperature in temperature_span(signature.period.days).steps() {
+      point = frame.point(temperature, max(line.fitted_at(temperature), 0.0))
+
+      // Both of a pixel's coordinates are rounded to a tenth.
+      heights = [-0.1, 0.0, 0.1].map(shift => height_at(path, point.x + shift))
+      expect heights.any(y => y <= point.y + 0.2) and heights.any(y => y >= point.y - 0.2)
+    }
+
+    marks = line.bends().map(bend => (bend.temperature, max(line.base, 0.0)))
+    expect_drawn_at(chart, elements(chart, "bend {side.name}").map(center_of), marks)
+  }
+}

@@ -1,7 +1,7 @@
 // A line of daily energy against temperature: a base load, plus a ramp for heating, for cooling, or
 // for both.
 import ./days { Day }
-import ./units { Temperature, as_float }
+import ./units { Span, Temperature, as_float }
 
 // `parameters` is how many numbers are fitted, which is what makes a shape more or less simple.
 // A sloped line has one ramp, which starts at the edge of the data and so isn't a bend. In a
@@ -74,20 +74,79 @@ pub fn degrees_above(start: Temperature, temperature: Temperature) -> F64 {
   as_float(max(temperature - start, 0))
 }
 
-pub fn Line.kwh_at(self, temperature: Temperature) -> F64 {
+// The line as it was fitted, which may run below zero. This is for judging the fit, and isn't
+// shown.
+pub fn Line.fitted_at(self, temperature: Temperature) -> F64 {
   var kwh = @base
   if @heating is some(ramp) { kwh += ramp.slope * degrees_below(ramp.start, temperature) }
   if @cooling is some(ramp) { kwh += ramp.slope * degrees_above(ramp.start, temperature) }
   kwh
 }
 
+// The energy that the line stands for. Where it runs below zero, that's 0.
+pub fn Line.kwh_at(self, temperature: Temperature) -> F64 {
+  claim not (result < 0.0)
+
+  max(@fitted_at(temperature), 0.0)
+}
+
+// A line that never levels off doesn't show a base load.
+pub fn Line.base_load(self) -> F64? {
+  claim if result is some(kwh) { not (kwh < 0.0) }
+
+  if @shape is :sloped | :changeover { none } else { max(@base, 0.0) }
+}
+
 pub fn Line.mean_kwh(self, weather: [Temperature]) -> F64 {
+  claim not (result < 0.0)
+
   weather.sum(temperature => @kwh_at(temperature)) / F64(weather.size)
 }
 
-pub fn Line.residual(self, day: Day) -> F64 { day.kwh - @kwh_at(day.temperature) }
+// `degrees` isn't a Temperature, since a line may reach zero between two tenths.
+pub data Vertex { degrees: F64, kwh: F64 }
+
+// Returns what to join to draw `kwh_at` over the span: its ends, its bends, and where it meets
+// zero.
+pub fn Line.outline(self, span: Span) -> List<Vertex> {
+  claim every vertex in result { not (vertex.kwh < 0.0) }
+
+  corners = @bends().map(bend => bend.temperature).filter(corner => span.has(corner))
+  var vertices = List<Vertex>(), previous = span.low
+  for next in [span.low] + corners + [span.high] {
+    if @zero_between(previous, next) is some(degrees) {
+      vertices.push(Vertex { degrees, kwh: 0.0 })
+    }
+
+    vertices.push(Vertex { degrees: as_float(next), kwh: @kwh_at(next) })
+    previous = next
+  }
+
+  vertices
+}
+
+// Returns the degrees at which a straight stretch of the line crosses zero.
+fn Line.zero_between(self, cold: Temperature, warm: Temperature) -> F64? {
+  (from, to) = (@fitted_at(cold), @fitted_at(warm))
+  if not (min(from, to) < 0.0 < max(from, to)) { return none }
+  as_float(cold) + as_float(warm - cold) * from / (from - to)
+}
+
+pub fn Line.residual(self, day: Day) -> F64 { day.kwh - @fitted_at(day.temperature) }
 
 pub fn Line.squared_error(self, days: [Day]) -> F64 { days.sum(day => @residual(day).powi(2)) }
+
+test "a line that dips below zero is drawn along it, between the points where it crosses" {
+  line = Line {
+    shape: :changeover,
+    base: -1.0,
+    heating: Ramp { start: 18.0, slope: 4.0 },
+    cooling: Ramp { start: 18.0, slope: 1.0 },
+  }
+
+  expect line.outline(Span { low: 16.0, high: 20.0 }).map(vertex => (vertex.degrees, vertex.kwh))
+    == [(16.0, 7.0), (17.75, 0.0), (18.0, 0.0), (19.0, 0.0), (20.0, 1.0)]
+}
 
 test "a line is level between its ramps, and rises beyond each" {
   line = Line {

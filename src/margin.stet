@@ -65,10 +65,15 @@ fn scatter(signature: Signature, weather: [Temperature]) -> F64 {
   student_t(freedom) * (repetition * variance_if_independent(line, days, weather)).sqrt()
 }
 
+// Unlike the estimate, the margin follows a line below zero.
+fn fitted_mean(line: Line, weather: [Temperature]) -> F64 {
+  weather.sum(temperature => line.fitted_at(temperature)) / F64(weather.size)
+}
+
 // A bend that was refused, or too slight to earn its place, may be real. This is how much it would
 // move the mean.
 fn shape_doubt(signature: Signature, weather: [Temperature]) -> F64 {
-  signature.fit.closest.mean_kwh(weather) - signature.fit.line.mean_kwh(weather)
+  fitted_mean(signature.fit.closest, weather) - fitted_mean(signature.fit.line, weather)
 }
 
 // A home may curve in a way that no shape follows, and days outside the weather pull the line too.

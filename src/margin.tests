@@ -74,8 +74,13 @@ test "both periods' scatter goes into the margin" {
 test "the margin covers the saving that the closest lines would have given" {
   var before = signature_of(Home {}.exact_days(List.filled(20, 5.0)))
   var after = copy before
-  (earlier, later, expected) =
-    each((12.0, 10.0, 2.0), (10.0, 12.0, 2.0), (12.0, 9.0, 3.0), (12.0, 12.0, 0.0))
+  (earlier, later, expected) = each(
+    (12.0, 10.0, 2.0),
+    (10.0, 12.0, 2.0),
+    (12.0, 9.0, 3.0),
+    (12.0, 12.0, 0.0),
+    (-1.0, 10.0, 11.0),
+  )
   before.fit.closest.base = earlier
   after.fit.closest.base = later
   expect is_near(of_saving(before, after, [5.0], 1.0), expected)

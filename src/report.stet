@@ -87,12 +87,7 @@ fn slope_text(ramp: Ramp, direction: Str, scale: Scale) -> Text {
 fn line_facts(line: Line, scale: Scale) -> List<Text> {
   var facts: List<Text> = ["shape: {line.shape.description}"]
   for bend in line.bends() { facts.push(bend_label(bend, scale)) }
-
-  // A line that never levels off doesn't show a base load.
-  if line.shape is not (:sloped | :changeover) {
-    facts.push("base load: {tenths(line.base)} kWh a day")
-  }
-
+  if line.base_load() is some(kwh) { facts.push("base load: {tenths(kwh)} kWh a day") }
   if line.heating is some(ramp) { facts.push(slope_text(ramp, "colder", scale)) }
   if line.cooling is some(ramp) { facts.push(slope_text(ramp, "warmer", scale)) }
   facts

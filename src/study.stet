@@ -57,7 +57,9 @@ pub type Study {
   }
 
   // Neither period is estimated to use less than nothing.
-  claim if @comparison.estimate is some(estimate) { not (estimate.before < 0.0 or estimate.after < 0.0) }
+  claim if @comparison.estimate is some(estimate) {
+    not (estimate.before < 0.0 or estimate.after < 0.0)
+  }
 
   // There's an estimate exactly when each period has enough days in that weather.
   claim (@comparison.estimate is not none)
