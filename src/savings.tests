@@ -104,6 +104,22 @@ test "an unchanged home seldom shows a change" {
   expect clear_changes(home, home, count, mean) <= 10
 }
 
+test "reading a line as 0 seldom makes a change, for a meter on the heating alone" {
+  // The first season has few mild days, so its line often slopes on below zero.
+  home = Home { base: 0.0, heating: 2.0 }
+  var rng = random.new(1), found = 0
+  for _ in 0..trials {
+    seasons = [7.0, 13.0].map(mean => {
+      weather = drifting_weather(60, mean, edit rng)
+      homes.days_of(weather, temperature => home.kwh(temperature) * (0.8 + 0.4 * rng.float()))
+    })
+
+    if estimate_of(seasons[0], seasons[1])?.is_clear() == true { found += 1 }
+  }
+
+  expect found <= 10
+}
+
 test "a milder winter saves nothing in a home with backup heat" {
   // Below -3 °C, each degree takes 5 kWh and not 1. No day is off that curve.
   var rng = random.new(each(0..10))
