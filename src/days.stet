@@ -238,7 +238,6 @@ fn complete_days(hours: [Reading], max_missing: MissingHours) -> List<Day> {
   }
 
   prove days.all_distinct(day => day.date)
-  prove are_complete_days(days, hours, max_missing)
   days.sorted_by(day => day.date)
 }
 

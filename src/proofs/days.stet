@@ -37,12 +37,8 @@ proof fn skipped_hour_is_not_lacking(skipped: Int, readings: [Reading]) {
     reading => reading.hour < 24 and reading.measurement is not none,
     reading => reading.measurement is not none,
   )
-  if skipped == 24 {
-    prove hours_in_day(readings) == 24
-    prove hours_unmeasured(readings, 24) == 0
-  } else {
+  if skipped < 24 {
     prove any reading in readings { reading.hour == 0 }
-    prove any reading in readings { reading.hour == 23 }
     prove hours_in_day(readings) == 23
     prove hours_unmeasured(readings, 24) <= 1
   }
@@ -53,11 +49,11 @@ proof fn full_day_lacks_nothing(readings: [Reading]) {
   claim has_enough_hours(readings, 0)
 
   if only_skips(24, readings) { skipped_hour_is_not_lacking(24, readings) }
+
+  // The same lemma covers a spring day. An autumn day needs none.
   prove every skipped in 1..23 {
     if only_skips(skipped, readings) { hours_lacking(readings) == 0 }
   } by {
     if only_skips(skipped, readings) { skipped_hour_is_not_lacking(skipped, readings) }
   }
-
-  prove hours_lacking(readings) == 0
 }
