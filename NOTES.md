@@ -1,9 +1,9 @@
 # Notes
 
 ## Open questions about the spec
-- **Should a day whose clocks go forward by two hours have 22?** "An hour or more" gives it 23, and
-  that's what is built. So it lacks one hour even when it's fully measured, and `--max-missing 0`
-  excludes it, which rule 8 would forbid. Today only an Antarctic station changes its clocks that way.
+- **Should a skipped date's rows still mark where the file begins or ends?** They do, since each
+  period's first and last dates stay as they were. So deleting every row of a skipped first or last
+  date shortens the file, and changes the report, which a strict reading of rule 11 would forbid.
 
 ## Rules that must always hold
 1. A day with too many missing hours is never used, and every day that's left out is counted.
@@ -13,10 +13,14 @@
 5. Savings come only from temperatures that both periods saw.
 6. Milder weather isn't passed off as a saving.
 7. The chart shows the same days, bends and numbers as the report.
-8. Every hour that's filled in is counted, and a fully measured day whose offsets show its length is
-   never excluded.
+8. Every hour that's filled in is counted. A fully measured day that isn't skipped is always used, if
+   its clocks don't change, or its offsets show them moving by one hour.
 9. A labeled bend is in weather that its period saw, or a note says that it isn't.
 10. No base load, estimate of use or drawn line is ever below zero.
+11. Whatever valid readings a skipped date has, the report, the chart and the table are the same.
+12. Every date from the file's first to its last is exactly one of used, excluded and skipped, and
+    the table agrees with the report's counts.
+13. No day is left out for being odd.
 
 ## Other rules that a user would notice
 - A bad row stops the run, and is named by its line. That includes a repeated hour, a time that isn't
@@ -27,21 +31,35 @@
 - A row belongs to the date that's written in it, whatever its offset.
 - A day has 25 hours to be missing from if the offsets in its own rows go back by an hour or more, or
   else 23 if they go forward by that much. Both are scaled to 24 hours. Any other day has 24, so a
-  skipped hour counts as missing if the file has no offsets, or the clocks change at midnight.
-- A day with no measured hour is always excluded.
-- A date with no rows, between the file's first date and its last, counts as excluded.
+  skipped hour counts as missing if the file has no offsets, or the clocks change at midnight. A day
+  whose clocks go forward by two hours keeps 23, and so lacks one.
+- A day with no measured hour is always excluded, unless it's skipped.
+- A date with no rows, between the file's first date and its last, counts as excluded, unless it's
+  skipped.
+- A skipped date counts once, as skipped, and toward no other note. A bad row in it still stops the
+  run. Its period keeps its first and last dates.
+- Each `--skip` is cut to the file's first and last dates. One that's wholly outside them exits with
+  2, even if a period is empty too. A file with no rows has no such dates, and exits with 1.
 - A missing hour in a day that's used is taken to be like the day's others.
 - A day of 0 kWh is a reading, and not an outage. A note counts the used days that are exactly 0,
   with each hour read to a millionth of a kWh.
-- The notes come in this order: excluded days, filled hours, days of 0 kWh, refused lines, unseen
-  bends. Unseen bends go Before first, and coldest first. Only the note on excluded days is given
-  when there's nothing to count.
+- The notes come in this order: skipped days, excluded days, filled hours, days of 0 kWh, refused
+  lines, unseen bends, odd days. Before comes first, and then the coldest bend. Only the note on
+  excluded days is given when there's nothing to count. After a note on skipped days, it then says
+  "No other day".
+- A note lists dates in order, and joins those that follow each other on the calendar in a run. So a
+  date that isn't used ends a run of odd days, and a run of skipped days may cross the change.
+- Every run of skipped days is listed. Of a period's odd days, only the five longest runs are, with
+  the earlier winning a tie, and the other days are counted.
+- The chart only has a key for odd days if it rings one. A long note wraps at its spaces, and the
+  chart grows to hold it.
 - In a note, one hour or day is singular, and every count has commas from 1,000.
 - A period saw a temperature that lies between its coldest and warmest days, and also within 1 °C
   (1.8 °F) of one of its days. A bend in weather that it didn't see keeps its line and its label.
 - A period that heats on every day, or cools on every day, may get a sloped line, with no bend.
-- A period with no complete day is an error. Too little shared weather isn't: the report and the
-  chart say that there's no estimate.
+- A period with no used day is an error, whose message counts its skipped dates, if it has any. If
+  both have none, the message is about Before. Too little shared weather isn't an error: the report
+  and the chart say that there's no estimate.
 - A bend is placed where it fits best, and is refused if too few days lie beyond it. It isn't moved
   to where there are enough. A note names a line that lost only for that reason.
 - A day that's exactly at a bend is on neither side.
@@ -53,9 +71,9 @@
 - A base load is only given for a line with a level stretch, so not for a sloped one, or one that
   turns from heating straight to cooling.
 - Wherever a line runs below zero, it's read as 0: in the base load, at each temperature of the
-  estimate before averaging, and in the chart. There the axis starts at 0, and the line runs along it,
-  with no mark or label where they meet. The fitting, the choice of shape, the typical error and the
-  margin's width go by the line as it was fitted.
+  estimate before averaging, in finding odd days, in the table and in the chart. There the axis starts
+  at 0, and the line runs along it, with no mark or label where they meet. The fitting, the choice of
+  shape, the typical error and the margin's width go by the line as it was fitted.
 - A typical error of up to 0.5% of the period's mean daily energy, plus 0.001 kWh, is too small to
   count. A line earns no slope or bend by fitting more closely than that.
 - Of two adequate lines that are equally simple, the closer is taken.
@@ -68,4 +86,7 @@
 - Otherwise a line is fitted to all of its period's days, including those that the comparison leaves
   out.
 - A difference of 0.05 kWh a day or less is never called a clear change.
-- The chart replaces a file of the same name, unless that's the input.
+- The chart and the table each replace a file of the same name. If either names the input, or both
+  name one file, however it's spelled and whether or not it exists yet, nothing is written.
+- The chart is saved first, then the table, and then the report is printed. A failure stops the rest,
+  and leaves what was already saved.
