@@ -1,10 +1,14 @@
 // The study in words.
+import ./dates { Run, longest, runs_of }
 import ./days { mean_kwh, temperature_span }
 import ./fit { Signature }
 import ./line { Bend, Line, Ramp }
+import ./odd { odd_days }
 import ./savings { Estimate }
 import ./study { Study, unseen_bends }
 import ./units { Scale }
+
+const most_odd_runs = 5
 
 pub fn day_count(count: Int) -> Text { count.with_noun("day", "days") }
 
@@ -61,6 +65,18 @@ fn unseen_note(name: Str, bend: Bend, scale: Scale) -> Text {
   "{name}: the bend at {scale.show(bend.temperature)} is in weather that this period never saw."
 }
 
+fn run_list(runs: [Run]) -> Text { runs.map(run => "{run}").join(", ") }
+
+fn odd_note(name: Str, signature: Signature) -> Text? {
+  odd = odd_days(signature).map(day => day.date)
+  if odd.is_empty() { return none }
+
+  listed = longest(runs_of(odd), most_odd_runs)
+  unlisted = odd.size - listed.sum(run => run.length())
+  rest = if unlisted == 0 { "" } else { ", and {unlisted.with_noun("more day")}" }
+  "{name}: kept {odd.size.with_noun("odd day")}, far from the line: {run_list(listed)}{rest}."
+}
+
 pub fn notes(study: Study) -> List<Text> {
   claim every bend in unseen_bends(study.before, study.scale) {
     result.has(unseen_note("Before", bend, study.scale))
@@ -78,6 +94,7 @@ pub fn notes(study: Study) -> List<Text> {
   lines
     + unseen_bends(study.before, study.scale).map(bend => unseen_note("Before", bend, study.scale))
     + unseen_bends(study.after, study.scale).map(bend => unseen_note("After", bend, study.scale))
+    + [odd_note("Before", study.before), odd_note("After", study.after)].filter_map(note => note)
 }
 
 fn slope_text(ramp: Ramp, direction: Str, scale: Scale) -> Text {

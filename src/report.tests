@@ -98,6 +98,7 @@ test "every count in a note has commas from 1,000" {
     "Excluded 2,002 days with more than 23 hours missing: 1,001 before and 1,001 after. That includes 2,002 days with no rows at all.",
     "Filled in 46,069 missing hours: 23,023 before and 23,046 after.",
     "Kept 2,002 days that read 0 kWh: 1,000 before and 1,002 after.",
+    "Before: kept 1 odd day, far from the line: 2025-01-01.",
   ]
 }
 
@@ -128,5 +129,42 @@ test "the notes come in their order, and a refused bend isn't also called unseen
     "Before: the bend at 15.0 °C is in weather that this period never saw.",
     "Before: the bend at 22.0 °C is in weather that this period never saw.",
     "After: the bend at 15.0 °C is in weather that this period never saw.",
+    "After: kept 5 odd days, far from the line: 2025-02-20..2025-02-24.",
   ]
+}
+
+// A period at 5 °C, with a day for each character. A dot uses 24 kWh, an x uses 1, and a space
+// isn't a used day.
+fn odd_note_of(pattern: Str) -> Text? {
+  var used = List<days.Day>()
+  for index, mark in pattern.bytes {
+    kwh = if mark == 'x' { 1.0 } else { 24.0 }
+    if mark != ' ' {
+      used.push(days.Day { date: nth_date(index), temperature: 5.0, kwh })
+    }
+  }
+
+  odd_note("Before", homes.signature_of(used))
+}
+
+test "a note lists the five longest runs of odd days, and counts the rest" {
+  (pattern, count, listed) = each(
+    ("x", "1 odd day", "01"),
+    ("xx x", "3 odd days", "01..02, 04"),
+    ("x.x.x.x.xx", "6 odd days", "01, 03, 05, 07, 09..10"),
+    ("x.x.x.x.x.x", "6 odd days", "01, 03, 05, 07, 09, and 1 more day"),
+    (
+      "x.xx.xx.xx.xx.xx.xxx",
+      "14 odd days",
+      "03..04, 06..07, 09..10, 12..13, 18..20, and 3 more days",
+    ),
+  )
+  expect odd_note_of(pattern + ".".repeat(80))?.replace("2025-01-", "")
+    == "Before: kept {count}, far from the line: {listed}."
+}
+
+test "the counts of odd days have commas from 1,000" {
+  note = odd_note_of("x....".repeat(1005)) else panic("there are odd days")
+  expect note.starts_with("Before: kept 1,005 odd days, ")
+  expect note.ends_with(" 2025-01-21, and 1,000 more days.")
 }
