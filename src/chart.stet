@@ -1,5 +1,6 @@
 // The study as an SVG scatter chart.
 import markup
+import unicode/wrapping
 import ./axis { Axis }
 import ./days { temperature_span }
 import ./drawing {
@@ -23,6 +24,8 @@ const plot_bottom = 590.0
 const panel_left = 840.0
 const notes_top = 668.0
 const note_height = 19.0
+const note_indent = 16.0
+const note_char_width = 7.2  // A list of dates has about this mean, in a wide fallback font.
 const label_char_width = 6.4
 
 // A period's name is also its class in the style sheet. Each has a lane of its own above the plot,
@@ -198,6 +201,11 @@ fn legend(side: Side, study: Study) -> List<Html> {
   ]
 }
 
+fn note_rows(note: Str) -> List<Text> {
+  room = width - 2.0 * page_margin - note_indent
+  wrapping.at_spaces(note, room, word => note_char_width * F64(word.char_count()))
+}
+
 pub fn svg(study: Study) -> Text {
   frame = Frame(study)
   title = report.verdict(study)
@@ -212,8 +220,12 @@ pub fn svg(study: Study) -> Text {
 
   var bottom = notes_top
   for note in report.notes(study) {
-    parts.push(text("quiet", page_margin, bottom, note))
-    bottom += note_height
+    for index, row in note_rows(note) {
+      parts.push(
+        text("quiet", page_margin + if index == 0 { 0.0 } else { note_indent }, bottom, row)
+      )
+      bottom += note_height
+    }
   }
 
   height = bottom + 8.0

@@ -116,6 +116,19 @@ fn wording(element: Str) -> Text { between(element, ">", "<").replace("&#39;", "
 fn number(digits: Str) -> F64 { digits.to_float() else panic("{digits} isn't a number") }
 fn attribute(element: Str, name: Str) -> F64 { number(between(element, " {name}='", "'")) }
 
+fn footer_rows(chart: Str) -> List<Str> {
+  elements(chart, "quiet").filter(element => attribute(element, "y") > plot_bottom)
+}
+
+// An indented row continues the one above.
+fn drawn_notes(chart: Str) -> Text {
+  rows = footer_rows(chart).map(row => {
+    (if attribute(row, "x") > page_margin { " " } else { "\n" }) + wording(row)
+  })
+
+  rows.join("").trim_start()
+}
+
 fn points_of(element: Str) -> List<Point> {
   if element.starts_with("<circle") {
     return [Point { x: attribute(element, "cx"), y: attribute(element, "cy") }]
@@ -194,8 +207,7 @@ test "the chart says what the printed report does" (seed: u32) {
   [comparison, before, after, notes] =
     printed.split_text("\n\n").list() else panic("a report has four paragraphs")
   expect elements(chart, "title").map(wording) == [comparison.lines()[0]]
-  footer = elements(chart, "quiet").filter(element => attribute(element, "y") > plot_bottom)
-  expect footer.map(wording).join("\n") == notes.trim_end()
+  expect drawn_notes(chart) == notes.trim_end()
 
   for (title, paragraph) in [("Before", before), ("After", after)] {
     expect chart.contains(">{paragraph.cut_text(" at ").0}<")
@@ -335,4 +347,36 @@ test "a line is drawn as fitted down to the axis, then along it, with no mark th
     marks = line.bends().map(bend => (bend.temperature, max(line.base, 0.0)))
     expect_drawn_at(chart, elements(chart, "bend {side.name}").map(center_of), marks)
   }
+}
+
+// Expects every word of the notes, in rows that are apart and on the page.
+fn expect_whole_notes(study: Study) {
+  chart = svg(study)
+  expect drawn_notes(chart) == report.notes(study).join("\n")
+
+  var above = plot_bottom
+  for row in footer_rows(chart) {
+    // In Helvetica, nothing in a date is wider than a digit's 7.3 pixels.
+    expect attribute(row, "x") + 7.3 * F64(wording(row).char_count()) <= width
+    expect attribute(row, "y") >= above + 13.0
+    above = attribute(row, "y")
+  }
+
+  expect above + 4.0 <= number(between(chart, ` height="`, `"`))
+}
+
+// The home is empty for two days in each 14, seven times over.
+fn weekends_away() -> List<Day> {
+  var days = Home { base: 24.0 }.exact_days(List.filled(98, Temperature.units(50)))
+  for index in 0..days.size {
+    if index % 14 < 2 { days[index].kwh = 1.0 }
+  }
+
+  days
+}
+
+test "a long note wraps, and the page grows to hold it" {
+  study = study_of(weekends_away(), weekends_away())
+  expect report.notes(study).size == 3 and footer_rows(svg(study)).size == 5
+  expect_whole_notes(study)
 }
