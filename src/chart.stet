@@ -4,10 +4,12 @@ import unicode/wrapping
 import ./axis { Axis }
 import ./days { temperature_span }
 import ./drawing {
-  Point, circle, diamond, fitted_text, polygon, polyline, rectangle, segment, text, upward_text,
+  Point, circle, diamond, fitted_text, polygon, polyline, rectangle, ring, segment, text,
+  upward_text,
 }
 import ./fit { Signature }
 import ./line { Line }
+import ./odd { odd_days }
 import ./panel
 import ./report
 import ./study { Study }
@@ -134,6 +136,11 @@ fn scatter(frame: Frame, side: Side, study: Study) -> List<Html> {
     .map(day => side.marker("day", frame.point(day.temperature, day.kwh)))
 }
 
+fn odd_rings(frame: Frame, side: Side, study: Study) -> List<Html> {
+  odd_days(side.signature(study))
+    .map(day => ring("odd {side.name}", frame.point(day.temperature, day.kwh)))
+}
+
 // A line stops where its own period's days do.
 fn fitted_line(frame: Frame, side: Side, study: Study) -> List<Html> {
   signature = side.signature(study)
@@ -214,6 +221,7 @@ pub fn svg(study: Study) -> Text {
   parts.push(text("subtitle quiet", page_margin, 69.0, subtitle(study)))
   parts += panel.draw(study, Point { x: panel_left, y: plot_top + 30.0 })
   for side in Side.all { parts += legend(side, study) + scatter(frame, side, study) }
+  for side in Side.all { parts += odd_rings(frame, side, study) }
   for side in Side.all { parts += fitted_line(frame, side, study) }
   for side in Side.all { parts += bend_marks(frame, side, study) }
   for side in Side.all { parts += bend_labels(frame, side, study) }

@@ -380,3 +380,24 @@ test "a long note wraps, and the page grows to hold it" {
   expect report.notes(study).size == 3 and footer_rows(svg(study)).size == 5
   expect_whole_notes(study)
 }
+
+test "an odd day keeps its marker and gets a ring, which has a key" {
+  (before_away, after_away) = (each(0, 2), each(0, 3))
+  [before, after] = [before_away, after_away].map(away => {
+    var days = Home { base: 24.0 }.exact_days(spread(0.0, 9.0, 30))
+    for edit day in days[14..14 + away] { day.kwh = 2.0 }
+    days
+  }) else panic("there are two")
+
+  // With 31, there's no estimate.
+  chart = svg(study_of(before, after, min_days: each(10, 31)))
+  for (name, days) in [("before", before), ("after", after)] {
+    away = days.filter(day => day.kwh == 2.0).map(day => (day.temperature, day.kwh))
+    expect_drawn_at(chart, elements(chart, "ring odd {name}").map(center_of), away)
+    expect elements(chart, "day {name}").size == 30
+  }
+
+  keys = if before_away + after_away > 0 { 1 } else { 0 }
+  expect elements(chart, "ring sample").size == keys
+  expect chart.count(">Odd day, far from its line<") == keys
+}

@@ -14,6 +14,7 @@
   .halo { stroke: white; stroke-width: 5; stroke-opacity: 0.8 }
   .leader { stroke: currentColor; stroke-dasharray: 3 3 }
   .bend { fill: white; stroke: currentColor; stroke-width: 2 }
+  .ring { fill: none; stroke: currentColor; stroke-width: 1.2 }
   .label { fill: currentColor; font-weight: bold }
   .blank { fill: white }
   .heading { font-size: 16px; font-weight: bold }

@@ -42,6 +42,9 @@ pub fn circle(class: Str, center: Point, radius: F64) -> Html {
   "<circle class='{class}' cx='{px(center.x)}' cy='{px(center.y)}' r='{px(radius)}'/>\n"
 }
 
+// It's wide enough to go around a day's marker.
+pub fn ring(class: Str, center: Point) -> Html { circle("ring {class}", center, 7.0) }
+
 pub fn diamond(class: Str, center: Point, radius: F64) -> Html {
   corners = [(0.0, -radius), (radius, 0.0), (0.0, radius), (-radius, 0.0)]
   polygon(class, corners.map(((x, y)) => Point { x: center.x + x, y: center.y + y }))

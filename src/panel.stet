@@ -1,7 +1,8 @@
 // The bars beside the plot, which set what the meter says against the same weather.
 import markup
 import ./days { mean_kwh }
-import ./drawing { Point, rectangle, text }
+import ./drawing { Point, rectangle, ring, text }
+import ./odd { odd_days }
 import ./report { change_text, tenths }
 import ./study { Study }
 
@@ -32,6 +33,14 @@ fn swatch(class: Str, x: F64, y: F64, words: Str) -> List<Html> {
   [rectangle(class, x, y - 12.0, 20.0, 15.0), text("quiet", x + 28.0, y, words)]
 }
 
+fn odd_key(study: Study, x: F64, y: F64) -> List<Html> {
+  if odd_days(study.before).is_empty() and odd_days(study.after).is_empty() { return [] }
+  [
+    ring("sample", Point { x: x + 10.0, y: y - 4.5 }),
+    text("quiet", x + 28.0, y, "Odd day, far from its line"),
+  ]
+}
+
 pub fn draw(study: Study, corner: Point) -> List<Html> {
   (before, after) = (mean_kwh(study.before.period.days), mean_kwh(study.after.period.days))
   second = Point { x: corner.x, y: corner.y + section_height }
@@ -42,6 +51,7 @@ pub fn draw(study: Study, corner: Point) -> List<Html> {
   estimate = study.comparison.estimate else {
     need = "Needs {report.day_count(study.rules.min_days)} from each period"
     parts += bars(corner, before, after, max(before, after))
+    parts += odd_key(study, corner.x, key_y + 24.0)
     return parts + heading(second, "In the same weather", need)
   }
 
@@ -50,5 +60,6 @@ pub fn draw(study: Study, corner: Point) -> List<Html> {
   parts += bars(corner, before, after, full)
   parts += heading(second, "In the same weather", "Both lines, over the same {shared_days}")
   parts += bars(second, estimate.before, estimate.after, full)
-  parts + swatch("gap", corner.x, key_y + 24.0, "The difference that's counted")
+  parts += swatch("gap", corner.x, key_y + 24.0, "The difference that's counted")
+  parts + odd_key(study, corner.x, key_y + 48.0)
 }
