@@ -1,6 +1,8 @@
 import random
+import ./dates
 import ./days { Day }
 import ./homes { Home, days_of, is_near, retrofit_days, scattered_days, spread, study_of }
+import ./readings
 
 fn retrofit() -> Study { study_of(retrofit_days()[..60], retrofit_days()[60..]) }
 
@@ -400,4 +402,18 @@ test "an odd day keeps its marker and gets a ring, which has a key" {
   keys = if before_away + after_away > 0 { 1 } else { 0 }
   expect elements(chart, "ring sample").size == keys
   expect chart.count(">Odd day, far from its line<") == keys
+}
+
+test "skipped days aren't drawn, and their note has every run, however many there are" {
+  // Every third date is skipped, and so is the one after every sixth.
+  skips = List.filled_by(40, index => {
+    dates.Run { first: homes.nth_date(3 * index), last: homes.nth_date(3 * index + index % 2) }
+  })
+
+  input = readings.parse(homes.hourly_csv(retrofit_days()))
+  skipping = Study(input, study.Rules { ..retrofit().rules, skips })
+  expect report.notes(skipping)[0]
+    == "Skipped 60 days (30 before and 30 after): {skips.map(skip => "{skip}").join(", ")}."
+  expect_whole_notes(skipping)
+  expect elements(svg(skipping), "day {each("before", "after")}").size == 30
 }

@@ -2,13 +2,27 @@
 import time
 
 // From `first` to `last`, including both.
-pub data Run { first: time.Date, last: time.Date }
+pub data Run { first: time.Date, last: time.Date } where first <= last
 
 pub fn Run.length(self) -> Int { time.days_between(@first, @last) + 1 }
+
+pub fn Run.has(self, date: time.Date) -> Bool { @first <= date <= @last }
+
+pub fn Run.overlaps(self, other: Run) -> Bool { @first <= other.last and other.first <= @last }
 
 pub Run is Shown {
   fn text(self) -> Text {
     if @first == @last { "{@first}" } else { "{@first}..{@last}" }
+  }
+}
+
+pub Run is FromText {
+  misfit = "must be a date, or a range such as 2024-12-20..2025-01-03 that runs forward"
+
+  fn read(text: Str) -> Run? {
+    (start, end) = text.cut_text("..")
+    (first, last) = (try time.Date.parse(start), try time.Date.parse(end else start))
+    if first <= last { Run { first, last } } else { none }
   }
 }
 

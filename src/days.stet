@@ -2,6 +2,7 @@
 part proofs/days
 
 import time
+import ./dates { Run }
 import ./readings { Reading }
 import ./units { Span, Temperature }
 
@@ -23,35 +24,46 @@ pub fn temperature_span(days: [Day]) -> Span {
 
 pub fn mean_kwh(days: [Day]) -> F64 { days.sum(day => day.kwh) / F64(days.size) }
 
-// The complete days from `first` to `last`, in order. `logged_dates` counts the dates that have
-// any row, complete or not.
-pub data Period { first: time.Date, last: time.Date, days: List<Day>, logged_dates: Int }
+// The days that are used from `first` to `last`, and the dates that are skipped, both in order.
+// `logged_dates` counts the dates that aren't skipped and have any row, complete or not.
+pub data Period {
+  first: time.Date,
+  last: time.Date,
+  days: List<Day>,
+  skipped: List<time.Date> = [],
+  logged_dates: Int,
+}
 
 fn Period.length(self) -> Int { time.days_between(@first, @last) + 1 }
 
-// Counts the day numbers from `first` to `last` that none of `days` has.
-spec fn unused_dates(days: [Day], first: Int, last: Int) -> Int {
-  range_list(first, last + 1).count(number => every day in days { day.date.day_number() != number })
+// Counts the day numbers from `first` to `last` that are neither used nor skipped.
+spec fn other_dates(days: [Day], skipped: [time.Date], first: Int, last: Int) -> Int {
+  range_list(first, last + 1).count(number => {
+    (every day in days { day.date.day_number() != number })
+      and every date in skipped { date.day_number() != number }
+  })
 }
 
 pub spec fn Period.holds_its_days(self) -> Bool {
   @first <= @last
     and @days.all_distinct(day => day.date)
-    and every day in @days { @first <= day.date <= @last }
+    and @skipped.all_distinct(date => date)
+    and (every day in @days { @first <= day.date <= @last and not @skipped.has(day.date) })
+    and every date in @skipped { @first <= date <= @last }
 }
 
 pub fn Period.excluded_days(self) -> Int {
   claim if @holds_its_days() {
-    result == unused_dates(@days, @first.day_number(), @last.day_number())
+    result == other_dates(@days, @skipped, @first.day_number(), @last.day_number())
   } by {
-    each_day_uses_one_date(@days, @first.day_number(), @last.day_number())
+    each_date_counts_once(@days, @skipped, @first.day_number(), @last.day_number())
   }
 
-  @length() - @days.size
+  @length() - @days.size - @skipped.size
 }
 
 // These are among the excluded days.
-pub fn Period.days_without_rows(self) -> Int { @length() - @logged_dates }
+pub fn Period.days_without_rows(self) -> Int { @length() - @logged_dates - @skipped.size }
 
 pub fn Period.filled_hours(self) -> Int { @days.sum(day => day.filled_hours) }
 
@@ -241,10 +253,41 @@ fn complete_days(hours: [Reading], max_missing: MissingHours) -> List<Day> {
   days.sorted_by(day => day.date)
 }
 
-pub type EmptyPeriod = before | after
+pub spec fn is_skipped(date: time.Date, skips: [Run]) -> Bool {
+  any skip in skips { skip.first <= date <= skip.last }
+}
+
+pub spec fn unskipped(hours: [Reading], skips: [Run]) -> [Reading] {
+  hours.filter(reading => not is_skipped(reading.date, skips))
+}
+
+// `skipped` has exactly the period's dates that any of `skips` names.
+pub spec fn Period.obeys(self, skips: [Run]) -> Bool {
+  every date: time.Date {
+    @skipped.has(date) == (@first <= date <= @last and is_skipped(date, skips))
+  }
+}
+
+// Returns the file's first and last dates.
+fn extent(hours: [Reading]) -> Run? {
+  first = try hours.min_by(reading => reading.date)
+  last = try hours.max_by(reading => reading.date)
+  Run { first: first.date, last: last.date }
+}
+
+pub type Side = before | after
+pub data EmptyPeriod { side: Side, skipped_days: Int }
+
+// A skip that's wholly outside the file's dates, which is probably in the wrong year.
+pub data StraySkip { skip: Run, file: Run }
 
 // Returns the periods before and after the change, whose own day belongs to the second.
-pub fn split(hours: [Reading], change: time.Date, max_missing: MissingHours) -> (Period, Period) {
+pub fn split(
+  hours: [Reading],
+  change: time.Date,
+  max_missing: MissingHours,
+  skips: [Run] = [],
+) -> (Period, Period) {
   claim if succeeds {
     every day in result.0.days { day.date < change }
   }
@@ -254,10 +297,11 @@ pub fn split(hours: [Reading], change: time.Date, max_missing: MissingHours) -> 
   }
 
   claim if succeeds {
-    are_complete_days(result.0.days + result.1.days, hours, max_missing)
+    are_complete_days(result.0.days + result.1.days, unskipped(hours, skips), max_missing)
   }
 
   claim if succeeds { result.0.holds_its_days() and result.1.holds_its_days() }
+  claim if succeeds { result.0.obeys(skips) and result.1.obeys(skips) }
 
   // The periods meet, and no reading lies outside them, so no date escapes the count.
   claim if succeeds { time.days_between(result.0.last, result.1.first) == 1 }
@@ -265,30 +309,48 @@ pub fn split(hours: [Reading], change: time.Date, max_missing: MissingHours) -> 
     every reading in hours { result.0.first <= reading.date <= result.1.last }
   }
 
-  // It only fails if one side has no complete date.
-  claim every reading in hours {
-    if is_complete(reading.date, hours, max_missing) {
-      if reading.date < change { never fails :before } else { never fails :after }
+  // A side is only empty if it has no complete date that isn't skipped.
+  claim every reading in unskipped(hours, skips) {
+    if is_complete(reading.date, unskipped(hours, skips), max_missing) {
+      if reading.date < change {
+        never fails EmptyPeriod { side: :before, .. }
+      } else {
+        never fails EmptyPeriod { side: :after, .. }
+      }
     }
   }
 
-  days = complete_days(hours, max_missing)
+  file = extent(hours) else fail EmptyPeriod { side: :before, skipped_days: 0 }
+  if skips.first_where(skip => not skip.overlaps(file)) is some(skip) {
+    fail StraySkip { skip, file }
+  }
+
+  // Nothing below reads a skipped date's rows.
+  skipped = file.first.through(file.last).filter(date => skips.any(skip => skip.has(date)))
+  skipped_set = Set.of(skipped)
+  kept = hours.filter(reading => not skipped_set.has(reading.date))
+
+  days = complete_days(kept, max_missing)
   before = days.filter(day => day.date < change)
   after = days.filter(day => day.date >= change)
+  skipped_before = skipped.filter(date => date < change)
+  skipped_after = skipped.filter(date => date >= change)
 
   // Each day goes to exactly one side.
   proof permutation_partition(days, day => day.date < change, day => day.date >= change)
-  proof order_is_ignored(days, before + after, hours, max_missing)
-  if before.is_empty() { fail EmptyPeriod.before }
-  if after.is_empty() { fail EmptyPeriod.after }
+  proof order_is_ignored(days, before + after, kept, max_missing)
+  if before.is_empty() {
+    fail EmptyPeriod { side: :before, skipped_days: skipped_before.size }
+  }
 
-  dates = Set.of(hours.map(reading => reading.date)).keys()
-  first = dates.min() else panic("a day has readings")
-  last = dates.max() else panic("a day has readings")
+  if after.is_empty() {
+    fail EmptyPeriod { side: :after, skipped_days: skipped_after.size }
+  }
+
+  (first, last) = (file.first, file.last)
   eve = change.plus_days(-1) else panic("there's a day before the change")
   proof time.date_round_trip_from_day(change.day_number() - 1)
   prove time.days_between(eve, change) == 1
-  prove every reading in hours { dates.has(reading.date) }
   prove every reading in hours { first <= reading.date <= last }
   prove every day in days { first <= day.date <= last }
   prove every day in before { day.date <= eve } by {
@@ -299,9 +361,11 @@ pub fn split(hours: [Reading], change: time.Date, max_missing: MissingHours) -> 
   prove before.all_distinct(day => day.date)
   prove after.all_distinct(day => day.date)
   prove first <= before[0].date <= eve and change <= after[0].date <= last
-  logged_before = dates.count(date => date < change)
+  logged = Set.of(kept.map(reading => reading.date))
+  logged_before = logged.count(date => date < change)
+  logged_after = logged.size - logged_before
   (
-    Period { first, last: eve, days: before, logged_dates: logged_before },
-    Period { first: change, last, days: after, logged_dates: dates.size - logged_before },
+    Period { first, last: eve, days: before, skipped: skipped_before, logged_dates: logged_before },
+    Period { first: change, last, days: after, skipped: skipped_after, logged_dates: logged_after },
   )
 }

@@ -4,6 +4,7 @@ import io
 import system
 import time
 import ./chart
+import ./dates
 import ./days
 import ./fit
 import ./readings
@@ -17,10 +18,14 @@ data Options {
   svg: cli.File?,  // save the chart here
   max_missing: days.MissingHours = 2,  // exclude a day that lacks more hours than this
   min_days: fit.MinDays = 10,  // the days that a bend needs on each side
+  skip: List<dates.Run>,  // leave out a DATE, or the dates FIRST..LAST
 }
 
 Options is cli.Cli {
-  file as "FILE", change as "--change DATE", max_missing as "--max-missing HOURS"
+  file as "FILE",
+  change as "--change DATE",
+  max_missing as "--max-missing HOURS",
+  skip as "--skip DATES"
 }
 
 // Each case holds the message for the user.
@@ -34,11 +39,18 @@ fn read_hours(file: cli.File) -> readings.Readings {
   }
 }
 
+fn empty_message(period: days.EmptyPeriod, change: time.Date) -> Text {
+  message = "there's no complete day {period.side.name} the change on {change}"
+  if period.skipped_days == 0 { return message }
+  "{message}, with {report.day_count(period.skipped_days)} skipped"
+}
+
 fn read_study(options: Options) -> Study {
   claim if succeeds {
     result.rules.change == options.change
       and result.rules.max_missing == options.max_missing
       and result.rules.min_days == options.min_days
+      and result.rules.skips == options.skip
   }
 
   input = read_hours(options.file)
@@ -46,10 +58,15 @@ fn read_study(options: Options) -> Study {
     change: options.change,
     max_missing: options.max_missing,
     min_days: options.min_days,
+    skips: options.skip,
   }
 
-  Study(input, rules) catch period {
-    fail Failure.bad_data("there's no complete day {period.name} the change on {options.change}")
+  Study(input, rules) catch e {
+    match e {
+      days.EmptyPeriod(period) => fail Failure.bad_data(empty_message(period, options.change))
+      days.StraySkip(stray) =>
+        fail Failure.bad_option("--skip {stray.skip} is outside the file's dates, {stray.file}")
+    }
   }
 }
 

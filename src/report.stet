@@ -25,10 +25,22 @@ fn by_period(before: Int, after: Int) -> Text {
   "{before.with_commas()} before and {after.with_commas()} after"
 }
 
-fn exclusion_note(study: Study) -> Text {
+fn run_list(runs: [Run]) -> Text { runs.map(run => "{run}").join(", ") }
+
+fn skipping_note(study: Study) -> Text? {
+  (before, after) = (study.before.period.skipped, study.after.period.skipped)
+  skipped = before + after
+  if skipped.is_empty() { return none }
+  sides = by_period(before.size, after.size)
+  "Skipped {day_count(skipped.size)} ({sides}): {run_list(runs_of(skipped))}."
+}
+
+fn exclusion_note(study: Study, follows_skips: Bool) -> Text {
   (before, after) = (study.before.period.excluded_days(), study.after.period.excluded_days())
   reason = "more than {study.rules.max_missing.with_noun("hour", "hours")} missing"
-  if before + after == 0 { return "No day was excluded: none has {reason}." }
+  if before + after == 0 {
+    return "No {if follows_skips { "other day" } else { "day" }} was excluded: none has {reason}."
+  }
 
   note = "Excluded {day_count(before + after)} with {reason}: {by_period(before, after)}."
 
@@ -65,8 +77,6 @@ fn unseen_note(name: Str, bend: Bend, scale: Scale) -> Text {
   "{name}: the bend at {scale.show(bend.temperature)} is in weather that this period never saw."
 }
 
-fn run_list(runs: [Run]) -> Text { runs.map(run => "{run}").join(", ") }
-
 fn odd_note(name: Str, signature: Signature) -> Text? {
   odd = odd_days(signature).map(day => day.date)
   if odd.is_empty() { return none }
@@ -86,7 +96,9 @@ pub fn notes(study: Study) -> List<Text> {
     result.has(unseen_note("After", bend, study.scale))
   }
 
-  var lines: List<Text> = [exclusion_note(study)]
+  var lines = List<Text>()
+  if skipping_note(study) is some(note) { lines.push(note) }
+  lines.push(exclusion_note(study, follows_skips: not lines.is_empty()))
   if filling_note(study) is some(note) { lines.push(note) }
   if zero_note(study) is some(note) { lines.push(note) }
   if refusal_note("Before", study.before, study) is some(note) { lines.push(note) }

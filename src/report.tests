@@ -168,3 +168,13 @@ test "the counts of odd days have commas from 1,000" {
   expect note.starts_with("Before: kept 1,005 odd days, ")
   expect note.ends_with(" 2025-01-21, and 1,000 more days.")
 }
+
+test "the counts of skipped days have commas from 1,000" {
+  log = "time,kwh,temp_c\n{nth_date(0)}T00:00,1,5\n{nth_date(2002)}T00:00,1,5\n"
+  skips: List<Run> = [Run { first: nth_date(1), last: nth_date(2001) }]
+  rules = study.Rules { change: nth_date(1001), max_missing: 23, min_days: 10, skips }
+  expect notes(Study(readings.parse(log), rules))[..2] == [
+    "Skipped 2,001 days (1,000 before and 1,001 after): 2025-01-02..2030-06-25.",
+    "No other day was excluded: none has more than 23 hours missing.",
+  ]
+}

@@ -1,6 +1,7 @@
 // Everything that the report and the chart show. Both read it from here, so they can't disagree.
 import time
-import ./days { MissingHours }
+import ./dates { Run }
+import ./days { EmptyPeriod, MissingHours, unskipped }
 import ./fit { MinDays, Signature, is_supported }
 import ./line { Bend }
 import ./overlap { has_seen, saw, seen_by }
@@ -8,7 +9,12 @@ import ./readings { Readings }
 import ./savings { Comparison }
 import ./units { Scale, Temperature }
 
-pub data Rules { change: time.Date, max_missing: MissingHours, min_days: MinDays }
+pub data Rules {
+  change: time.Date,
+  max_missing: MissingHours,
+  min_days: MinDays,
+  skips: List<Run> = [],
+}
 
 // This repeats `Scale.reach` on purpose, so that a slip in that table can't change the claims too.
 spec fn one_celsius_degree(scale: Scale) -> Temperature {
@@ -29,9 +35,13 @@ pub type Study {
   claim every day in @before.period.days { day.date < @rules.change }
   claim every day in @after.period.days { day.date >= @rules.change }
 
-  // The periods meet, and `excluded_days` counts exactly the dates that each leaves out.
+  // The periods meet, and `excluded_days` counts exactly the dates that are neither used nor
+  // skipped.
   claim time.days_between(@before.period.last, @after.period.first) == 1
   claim @before.period.holds_its_days() and @after.period.holds_its_days()
+
+  // The skipped dates are the ones that were asked for.
+  claim @before.period.obeys(@rules.skips) and @after.period.obeys(@rules.skips)
 
   // No bend lacks days, in either period.
   claim is_supported(@before.fit.line, @before.period.days, @rules.min_days)
@@ -71,7 +81,7 @@ pub fn Study.new(readings: Readings, rules: Rules) -> Study {
   claim if succeeds {
     days.are_complete_days(
       result.before.period.days + result.after.period.days,
-      readings.hours,
+      unskipped(readings.hours, rules.skips),
       rules.max_missing,
     )
   }
@@ -82,14 +92,18 @@ pub fn Study.new(readings: Readings, rules: Rules) -> Study {
     }
   }
 
-  // It only fails if one side has no complete date.
-  claim every reading in readings.hours {
-    if days.is_complete(reading.date, readings.hours, rules.max_missing) {
-      if reading.date < rules.change { never fails :before } else { never fails :after }
+  // A side is only empty if it has no complete date that isn't skipped.
+  claim every reading in unskipped(readings.hours, rules.skips) {
+    if days.is_complete(reading.date, unskipped(readings.hours, rules.skips), rules.max_missing) {
+      if reading.date < rules.change {
+        never fails EmptyPeriod { side: :before, .. }
+      } else {
+        never fails EmptyPeriod { side: :after, .. }
+      }
     }
   }
 
-  (earlier, later) = days.split(readings.hours, rules.change, rules.max_missing)
+  (earlier, later) = days.split(readings.hours, rules.change, rules.max_missing, rules.skips)
   before = Signature(earlier, rules.min_days)
   after = Signature(later, rules.min_days)
   comparison = savings.compare(before, after, readings.scale.reach, rules.min_days)

@@ -1,14 +1,17 @@
 // Lemmas for the claims about which days are used, and how many are left out.
 part of days
 
-// No two days share a date, so each date in the range is either unused or one day's.
-proof fn each_day_uses_one_date(days: [Day], first: Int, last: Int) {
-  require first <= last + 1, days.all_distinct(day => day.date)
+// No date is used twice, skipped twice or both, so each one in the range is in exactly one count.
+proof fn each_date_counts_once(days: [Day], skipped: [time.Date], first: Int, last: Int) {
+  require first <= last + 1, days.all_distinct(day => day.date), skipped.all_distinct(date => date)
+  require every day in days { not skipped.has(day.date) }
   decreases last + 1 - first
-  claim unused_dates(days, first, last) + days.count(day => first <= day.date.day_number() <= last)
+  claim other_dates(days, skipped, first, last)
+      + days.count(day => first <= day.date.day_number() <= last)
+      + skipped.count(date => first <= date.day_number() <= last)
     == last + 1 - first
 
-  if first <= last { each_day_uses_one_date(days, first, last - 1) }
+  if first <= last { each_date_counts_once(days, skipped, first, last - 1) }
 }
 
 proof fn order_is_ignored(days: [Day], reordered: [Day], hours: [Reading], max_missing: Int) {
