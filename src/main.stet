@@ -1,10 +1,12 @@
 // The command line, the files and the exit codes. No other module uses a port.
 import cli
+import file_details
 import io
 import system
 import time
 import ./chart
 import ./dates
+import ./day_table
 import ./days
 import ./fit
 import ./readings
@@ -16,6 +18,7 @@ data Options {
   file: cli.File,  // hourly CSV with the columns time, kwh, and temp_c or temp_f
   change: time.Date,  // the first day of the new control method
   svg: cli.File?,  // save the chart here
+  days: cli.File?,  // save a CSV here, with a row for each date
   max_missing: days.MissingHours = 2,  // exclude a day that lacks more hours than this
   min_days: fit.MinDays = 10,  // the days that a bend needs on each side
   skip: List<dates.Run>,  // leave out a DATE, or the dates FIRST..LAST
@@ -70,24 +73,56 @@ fn read_study(options: Options) -> Study {
   }
 }
 
-fn save_chart(findings: Study, chart_file: Path, input: Path) {
-  if io.is_same_file(input, chart_file) { fail Failure.bad_option("--svg names the input file") }
+fn is_one_file(first: Path, second: Path) -> Bool {
+  if io.stat(first) is not none or io.stat(second) is not none {
+    return io.is_same_file(first, second)
+  }
 
-  io.save_or_print(chart_file, add => add(chart.svg(findings)))
+  // A file that doesn't exist yet may still have two names, and one may be a link.
+  (one, other) = (file_details.resolve_link(first), file_details.resolve_link(second))
+  io.is_within(one, other) and io.is_within(other, one)
+}
+
+fn check_outputs(options: Options) {
+  input = options.file.path()
+  if options.svg is some(file) {
+    is_input = io.is_same_file(input, file.path()) catch e { fail unsaved("chart", e) }
+    if is_input { fail Failure.bad_option("--svg names the input file") }
+  }
+
+  table_file = (options.days else return).path()
+  {
+    if io.is_same_file(input, table_file) { fail Failure.bad_option("--days names the input file") }
+    if options.svg is some(file) and is_one_file(file.path(), table_file) {
+      fail Failure.bad_option("--days names the chart's file")
+    }
+  } catch io.Error(e) {
+    fail unsaved("table", e)
+  }
+}
+
+fn unsaved(name: Str, error: io.Error) -> Failure {
+  :write_failed("the {name} wasn't saved: {error}")
+}
+
+fn save(name: Str, file: Path, contents: Str) {
+  io.save_or_print(file, add => add(contents)) catch e { fail unsaved(name, e) }
 }
 
 fn run(options: Options) {
-  // The chart and the report are made from the same study.
+  // The chart, the table and the report are made from the same study.
   claim read_study.calls.size <= 1
   claim before chart.svg(shown) { last read_study returned found and identical(found, shown) }
+  claim before day_table.csv(shown) { last read_study returned found and identical(found, shown) }
   claim before report.text(shown) { last read_study returned found and identical(found, shown) }
 
+  // Neither file is written until both names have been checked.
+  claim before io.save_or_print(_, _) { check_outputs returned _ }
+
   findings = read_study(options)
-  if options.svg is some(file) {
-    save_chart(findings, file.path(), options.file.path()) catch io.Error(e) {
-      fail Failure.write_failed("the chart wasn't saved: {e}")
-    }
-  }
+  check_outputs(options)
+  if options.svg is some(file) { save("chart", file.path(), chart.svg(findings)) }
+  if options.days is some(file) { save("table", file.path(), day_table.csv(findings)) }
 
   io.with_stdout(add => add(report.text(findings))) catch e {
     fail Failure.write_failed("the report is incomplete: {e}")

@@ -701,3 +701,68 @@ test "a bad row stops the run, even on a skipped date" with scenarios {
     expect result.exit_code == 1 and result.stderr.starts_with("signature: line 71: kwh ")
   })
 }
+
+test "--days replaces a file with a row for each date, and leaves the report alone" with scenarios {
+  with_tool(() => {
+    write_file("log.csv", "time,kwh,temp_c\n{rows_with_gaps()}")
+    write_file("days.csv", "old\n".repeat(500))
+    command = "log.csv --change 2025-07-01 {mixed_skips}"
+    expect run_command("{command} --days days.csv") == run_command(command)
+    expect read_file("days.csv") == """
+      date,period,status,temp_c,kwh,line_kwh,filled_hours,shared,odd
+      2025-06-23,before,used,5.0,24.00,24.00,0,yes,no
+      2025-06-24,before,excluded,,,,,,
+      2025-06-25,before,used,5.0,24.00,24.00,1,yes,no
+      2025-06-26,before,skipped,,,,,,
+      2025-06-27,before,skipped,,,,,,
+      2025-06-28,before,skipped,,,,,,
+      2025-06-29,before,used,5.0,24.00,24.00,0,yes,no
+      2025-06-30,before,skipped,,,,,,
+      2025-07-01,after,skipped,,,,,,
+      2025-07-02,after,used,5.0,12.00,12.00,0,yes,no
+      2025-07-03,after,excluded,,,,,,
+      2025-07-04,after,used,5.0,12.00,12.00,2,yes,no
+      2025-07-05,after,skipped,,,,,,
+
+      """
+  })
+}
+
+test "the table marks the odd days as used, and is saved beside the chart" with scenarios {
+  with_tool(() => {
+    write_file("log.csv", "time,kwh,temp_c\n{rows_with_days_away()}")
+    command = "log.csv --change 2025-07-01 --min-days 3 --svg chart.svg --days days.csv"
+    expect run_command(command).exit_code == 0
+    expect read_file("chart.svg")?.starts_with("<svg ") == true
+    saved = read_file("days.csv") else panic("the table was saved")
+    expect saved.lines().filter(row => row.ends_with(",yes")) == [
+      "2025-06-23,before,used,4.0,4.80,32.57,0,yes,yes",
+      "2025-06-24,before,used,5.0,4.80,32.57,0,yes,yes",
+    ]
+  })
+}
+
+test "nothing is written if an output names the input, or both name one file" with scenarios {
+  (options, problem) = each(
+    ("--svg new --days ./short.csv", "--days names the input file"),
+    ("--svg short.csv --days new", "--svg names the input file"),
+    ("--svg new --days new", "--days names the chart's file"),
+    ("--svg new --days ./new", "--days names the chart's file"),
+    ("--svg ./old --days old", "--days names the chart's file"),
+  )
+  with_tool(() => {
+    write_file("old", "kept")
+    expect run_command("short.csv --change 2026-01-04 {options}")
+      == CommandResult { exit_code: 2, stderr: "signature: {problem}\n" }
+    expect read_file("short.csv") == short_log() and read_file("old") == "kept"
+    expect read_file("new") is none
+  })
+}
+
+test "a table that can't be saved is an error" with scenarios {
+  with_tool(() => {
+    result = run_command("short.csv --change 2026-01-04 --days nowhere/days.csv")
+    expect result.exit_code == 3
+    expect result.stderr.starts_with("signature: the table wasn't saved: ")
+  })
+}

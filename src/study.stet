@@ -1,4 +1,4 @@
-// Everything that the report and the chart show. Both read it from here, so they can't disagree.
+// All that the report, the chart and the table show. Each reads it here, so they can't disagree.
 import time
 import ./dates { Run }
 import ./days { EmptyPeriod, MissingHours, unskipped }

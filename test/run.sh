@@ -34,6 +34,19 @@ END
 { head -n 1 home.csv; tail -n +2 home.csv | sort -r; } |
   "$PROGRAM" /dev/stdin --change 2025-07-01 | diff report -
 
+# The table can't replace the chart through a link, even before the chart exists.
+ln -s new.svg link.csv
+status=0
+"$PROGRAM" home.csv --change 2025-07-01 --svg new.svg --days link.csv 2> error || status=$?
+test "$status" = 2
+test ! -e new.svg
+grep -q -e "--days names the chart's file" error
+
+# The table goes through a pipe while the chart is saved.
+"$PROGRAM" home.csv --change 2025-07-01 --svg new.svg --days /dev/fd/3 3>&1 > report | cat > days.csv
+test "$(wc -l < days.csv)" -eq 731
+cmp home.svg new.svg
+
 # A century of hours.
 python3 "$make_home" 18250 > century.csv
 "$PROGRAM" century.csv --change 2025-07-01 --svg century.svg > report

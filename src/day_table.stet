@@ -1,0 +1,53 @@
+// The study as a CSV, with a row for each date from the file's first to its last.
+import time
+import ./days { Day, Period, Side }
+import ./fit { Signature }
+import ./odd { odd_days }
+import ./study { Study }
+import ./units { Temperature }
+
+type Status = used(Day) | excluded | skipped
+data Entry { date: time.Date, status: Status }
+
+fn status_on(date: time.Date, used: Map<time.Date, Day>, skipped: Set<time.Date>) -> Status {
+  if used.get(date) is some(day) { return :used(day) }
+  if skipped.has(date) { :skipped } else { :excluded }
+}
+
+fn entries(period: Period) -> List<Entry> {
+  used = Map.of(period.days, day => (day.date, day))
+  skipped = Set.of(period.skipped)
+  period.first.through(period.last)
+    .map(date => Entry { date, status: status_on(date, used, skipped) })
+}
+
+fn yes_or_no(is_so: Bool) -> Str {
+  if is_so { "yes" } else { "no" }
+}
+
+fn period_rows(side: Side, signature: Signature, shared: Set<Temperature>) -> Text {
+  odd = Set.of(odd_days(signature).map(day => day.date))
+  var rows = ""
+  for entry in entries(signature.period) {
+    cells = match entry.status {
+      :excluded => "excluded,,,,,,"
+      :skipped => "skipped,,,,,,"
+      :used(day) => {
+        energy = "{day.kwh.to_fixed(2)},{signature.fit.line.kwh_at(day.temperature).to_fixed(2)}"
+        flags = "{yes_or_no(shared.has(day.temperature))},{yes_or_no(odd.has(day.date))}"
+        "used,{day.temperature},{energy},{day.filled_hours},{flags}"
+      }
+    }
+
+    rows.add("{entry.date},{side.name},{cells}\n")
+  }
+
+  rows
+}
+
+pub fn csv(study: Study) -> Text {
+  shared = Set.of(study.comparison.weather)
+  "date,period,status,{study.scale.column},kwh,line_kwh,filled_hours,shared,odd\n"
+    + period_rows(:before, study.before, shared)
+    + period_rows(:after, study.after, shared)
+}
