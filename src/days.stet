@@ -325,10 +325,14 @@ pub fn split(
     fail StraySkip { skip, file }
   }
 
-  // Nothing below reads a skipped date's rows.
+  // Nothing below reads a skipped date's rows. The rest are only copied if there's a skip.
   skipped = file.first.through(file.last).filter(date => skips.any(skip => skip.has(date)))
   skipped_set = Set.of(skipped)
-  kept = hours.filter(reading => not skipped_set.has(reading.date))
+  kept: [Reading] = if skips.is_empty() {
+    hours
+  } else {
+    hours.filter(reading => not skipped_set.has(reading.date))
+  }
 
   days = complete_days(kept, max_missing)
   before = days.filter(day => day.date < change)

@@ -51,3 +51,17 @@ cmp home.svg new.svg
 python3 "$make_home" 18250 > century.csv
 "$PROGRAM" century.csv --change 2025-07-01 --svg century.svg > report
 expect_true_bends 0.15
+
+# The same century, with 5,000 weekends skipped.
+weekends=$(python3 -c '
+from datetime import date, timedelta
+for week in range(5000):
+    saturday = date(1976, 1, 3) + timedelta(weeks=week)
+    print(f"--skip {saturday}..{saturday + timedelta(1)}")
+')
+"$PROGRAM" century.csv --change 2025-07-01 --svg century.svg --days days.csv $weekends > report
+expect_true_bends 0.15
+grep -q '^Skipped 10,000 days ' report
+test "$(grep -c ',skipped,' days.csv)" -eq 10000
+test "$(grep -c ',used,' days.csv)" -eq "$(grep -c "class='day " century.svg)"
+test "$(wc -l < days.csv)" -eq 36501
