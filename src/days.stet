@@ -268,11 +268,30 @@ pub spec fn Period.obeys(self, skips: [Run]) -> Bool {
   }
 }
 
-// Returns the file's first and last dates.
+// These are the file's first and last dates.
+pub spec fn is_extent(first: time.Date, last: time.Date, hours: [Reading]) -> Bool {
+  (every reading in hours { first <= reading.date <= last })
+    and (any reading in hours { reading.date == first })
+    and any reading in hours { reading.date == last }
+}
+
 fn extent(hours: [Reading]) -> Run? {
+  claim (result is none) == hours.is_empty()
+  claim if result is some(file) { is_extent(file.first, file.last, hours) }
+
   first = try hours.min_by(reading => reading.date)
   last = try hours.max_by(reading => reading.date)
   Run { first: first.date, last: last.date }
+}
+
+fn skipped_dates(file: Run, skips: [Run]) -> List<time.Date> {
+  claim every date: time.Date {
+    result.has(date) == (file.first <= date <= file.last and is_skipped(date, skips))
+  }
+
+  claim result.all_distinct(date => date)
+
+  file.first.through(file.last).filter(date => skips.any(skip => skip.has(date)))
 }
 
 pub type Side = before | after
@@ -305,9 +324,7 @@ pub fn split(
 
   // The periods meet, and no reading lies outside them, so no date escapes the count.
   claim if succeeds { time.days_between(result.0.last, result.1.first) == 1 }
-  claim if succeeds {
-    every reading in hours { result.0.first <= reading.date <= result.1.last }
-  }
+  claim if succeeds { is_extent(result.0.first, result.1.last, hours) }
 
   // A side is only empty if it has no complete date that isn't skipped.
   claim every reading in unskipped(hours, skips) {
@@ -326,7 +343,7 @@ pub fn split(
   }
 
   // Nothing below reads a skipped date's rows. The rest are only copied if there's a skip.
-  skipped = file.first.through(file.last).filter(date => skips.any(skip => skip.has(date)))
+  skipped = skipped_dates(file, skips)
   skipped_set = Set.of(skipped)
   kept: [Reading] = if skips.is_empty() {
     hours
@@ -334,6 +351,16 @@ pub fn split(
     hours.filter(reading => not skipped_set.has(reading.date))
   }
 
+  proof filter_same(
+    hours,
+    reading => not skipped_set.has(reading.date),
+    reading => not is_skipped(reading.date, skips),
+  )
+  prove if skips.is_empty() { identical(hours, unskipped(hours, skips)) } by {
+    filter_all(hours, reading => not is_skipped(reading.date, skips))
+  }
+
+  prove identical(kept, unskipped(hours, skips))
   days = complete_days(kept, max_missing)
   before = days.filter(day => day.date < change)
   after = days.filter(day => day.date >= change)
@@ -355,16 +382,22 @@ pub fn split(
   eve = change.plus_days(-1) else panic("there's a day before the change")
   proof time.date_round_trip_from_day(change.day_number() - 1)
   prove time.days_between(eve, change) == 1
+  proof no_date_is_between(eve, change)
   prove every reading in hours { first <= reading.date <= last }
   prove every day in days { first <= day.date <= last }
-  prove every day in before { day.date <= eve } by {
-    time.epoch_day_is_monotonic(day.date, change)
-    time.epoch_day_is_monotonic(eve, day.date)
-  }
-
+  prove every day in days { not skipped.has(day.date) }
+  proof sides_stay_distinct(skipped, change)
   prove before.all_distinct(day => day.date)
   prove after.all_distinct(day => day.date)
   prove first <= before[0].date <= eve and change <= after[0].date <= last
+  prove every date: time.Date {
+    skipped_before.has(date) == (first <= date <= eve and is_skipped(date, skips))
+  }
+
+  prove every date: time.Date {
+    skipped_after.has(date) == (change <= date <= last and is_skipped(date, skips))
+  }
+
   logged = Set.of(kept.map(reading => reading.date))
   logged_before = logged.count(date => date < change)
   logged_after = logged.size - logged_before

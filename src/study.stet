@@ -86,10 +86,9 @@ pub fn Study.new(readings: Readings, rules: Rules) -> Study {
     )
   }
 
+  // Skipped or not, the file's first and last dates are the periods' outer ends.
   claim if succeeds {
-    every reading in readings.hours {
-      result.before.period.first <= reading.date <= result.after.period.last
-    }
+    days.is_extent(result.before.period.first, result.after.period.last, readings.hours)
   }
 
   // A side is only empty if it has no complete date that isn't skipped.

@@ -14,6 +14,20 @@ proof fn each_date_counts_once(days: [Day], skipped: [time.Date], first: Int, la
   if first <= last { each_date_counts_once(days, skipped, first, last - 1) }
 }
 
+proof fn no_date_is_between(eve: time.Date, change: time.Date) {
+  require time.days_between(eve, change) == 1
+  claim every date: time.Date { (date < change) == (date <= eve) } by {
+    time.epoch_day_is_monotonic(date, change)
+    time.epoch_day_is_monotonic(eve, date)
+  }
+}
+
+proof fn sides_stay_distinct(skipped: [time.Date], change: time.Date) {
+  require skipped.all_distinct(date => date)
+  claim skipped.filter(date => date < change).all_distinct(date => date)
+  claim skipped.filter(date => date >= change).all_distinct(date => date)
+}
+
 proof fn order_is_ignored(days: [Day], reordered: [Day], hours: [Reading], max_missing: Int) {
   require are_complete_days(days, hours, max_missing), is_permutation(days, reordered)
   claim are_complete_days(reordered, hours, max_missing)
