@@ -1,4 +1,6 @@
 // The study as a CSV, with a row for each date from the file's first to its last.
+part proofs/day_table
+
 import time
 import ./days { Day, Period, Side }
 import ./fit { Signature }
@@ -15,10 +17,32 @@ fn status_on(date: time.Date, used: Map<time.Date, Day>, skipped: Set<time.Date>
 }
 
 fn entries(period: Period) -> List<Entry> {
+  claim result.map(entry => entry.date) == period.first.through(period.last)
+  claim if period.holds_its_days() {
+    every entry in result {
+      match entry.status {
+        :used(shown) => shown.date == entry.date
+          and any day in period.days { identical(day, shown) }
+        :skipped => period.skipped.has(entry.date)
+        :excluded => not period.skipped.has(entry.date)
+          and every day in period.days { day.date != entry.date }
+      }
+    }
+  }
+
+  // These are the counts that the report gives.
+  claim if period.holds_its_days() {
+    result.count(entry => entry.status is :used(_)) == period.days.size
+      and result.count(entry => entry.status is :skipped) == period.skipped.size
+      and result.count(entry => entry.status is :excluded) == period.excluded_days()
+  }
+
   used = Map.of(period.days, day => (day.date, day))
   skipped = Set.of(period.skipped)
-  period.first.through(period.last)
+  listed = period.first.through(period.last)
     .map(date => Entry { date, status: status_on(date, used, skipped) })
+  proof if period.holds_its_days() { counts_agree(period, listed, listed.size) }
+  listed
 }
 
 fn yes_or_no(is_so: Bool) -> Str {

@@ -261,6 +261,18 @@ pub spec fn unskipped(hours: [Reading], skips: [Run]) -> [Reading] {
   hours.filter(reading => not is_skipped(reading.date, skips))
 }
 
+// These rows alone decide the days on each side, down to their energies and temperatures.
+pub spec fn are_formed_from(
+  before: [Day],
+  after: [Day],
+  hours: [Reading],
+  change: time.Date,
+  max_missing: MissingHours,
+) -> Bool {
+  identical(before, complete_days(hours, max_missing).filter(day => day.date < change))
+    and identical(after, complete_days(hours, max_missing).filter(day => day.date >= change))
+}
+
 // `skipped` has exactly the period's dates that any of `skips` names.
 pub spec fn Period.obeys(self, skips: [Run]) -> Bool {
   every date: time.Date {
@@ -319,12 +331,24 @@ pub fn split(
     are_complete_days(result.0.days + result.1.days, unskipped(hours, skips), max_missing)
   }
 
+  claim if succeeds {
+    are_formed_from(result.0.days, result.1.days, unskipped(hours, skips), change, max_missing)
+  }
+
   claim if succeeds { result.0.holds_its_days() and result.1.holds_its_days() }
   claim if succeeds { result.0.obeys(skips) and result.1.obeys(skips) }
 
   // The periods meet, and no reading lies outside them, so no date escapes the count.
   claim if succeeds { time.days_between(result.0.last, result.1.first) == 1 }
   claim if succeeds { is_extent(result.0.first, result.1.last, hours) }
+
+  // A skip is refused exactly when all of the file is before it, or all of it is after.
+  claim if not hours.is_empty() {
+    (fails StraySkip) == any skip in skips {
+      (every reading in hours { reading.date < skip.first })
+        or every reading in hours { reading.date > skip.last }
+    }
+  }
 
   // A side is only empty if it has no complete date that isn't skipped.
   claim every reading in unskipped(hours, skips) {

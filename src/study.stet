@@ -86,6 +86,17 @@ pub fn Study.new(readings: Readings, rules: Rules) -> Study {
     )
   }
 
+  // No row of a skipped date goes into any day's energy or temperature.
+  claim if succeeds {
+    days.are_formed_from(
+      result.before.period.days,
+      result.after.period.days,
+      unskipped(readings.hours, rules.skips),
+      rules.change,
+      rules.max_missing,
+    )
+  }
+
   // Skipped or not, the file's first and last dates are the periods' outer ends.
   claim if succeeds {
     days.is_extent(result.before.period.first, result.after.period.last, readings.hours)
