@@ -380,9 +380,7 @@ pub fn split(
     reading => not skipped_set.has(reading.date),
     reading => not is_skipped(reading.date, skips),
   )
-  prove if skips.is_empty() { identical(hours, unskipped(hours, skips)) } by {
-    filter_all(hours, reading => not is_skipped(reading.date, skips))
-  }
+  prove if skips.is_empty() { identical(hours, unskipped(hours, skips)) }
 
   prove identical(kept, unskipped(hours, skips))
   days = complete_days(kept, max_missing)

@@ -16,10 +16,7 @@ proof fn each_date_counts_once(days: [Day], skipped: [time.Date], first: Int, la
 
 proof fn no_date_is_between(eve: time.Date, change: time.Date) {
   require time.days_between(eve, change) == 1
-  claim every date: time.Date { (date < change) == (date <= eve) } by {
-    time.epoch_day_is_monotonic(date, change)
-    time.epoch_day_is_monotonic(eve, date)
-  }
+  claim every date: time.Date { (date < change) == (date <= eve) }
 }
 
 proof fn sides_stay_distinct(skipped: [time.Date], change: time.Date) {
