@@ -1,26 +1,31 @@
 # Notes
 
 ## Open questions about the spec
-- **Should a skipped date's rows still mark where the file begins or ends?** They do, since each
-  period's first and last dates stay as they were. So deleting every row of a skipped first or last
-  date shortens the file, and changes the report, which a strict reading of rule 11 would forbid.
+- **Should the total since the change include days in weather that Before never saw?** It doesn't.
+  The ticket adds up "each of After's used days", but SPEC.md and rule 5 allow savings only from
+  temperatures that both periods saw, and the ticket doesn't lift that. Elsewhere Before's line is a
+  guess: a winter's line would charge a whole summer's energy to the change. So those days add
+  nothing and aren't counted. If Before saw all of After's weather, the total is just the ticket's.
 
 ## Rules that must always hold
 1. A day with too many missing hours is never used, and every day that's left out is counted.
 2. No hour is counted twice, and a missing hour is never taken for an hour that used nothing.
 3. No bend is shown without enough days on both sides of it.
 4. The line is the simplest one that fits: noise doesn't earn a bend, and a clear bend is found.
-5. Savings come only from temperatures that both periods saw.
+5. Savings come only from temperatures that both periods saw. That includes the total since the change.
 6. Milder weather isn't passed off as a saving.
 7. The chart shows the same days, bends and numbers as the report.
 8. Every hour that's filled in is counted. A fully measured day that isn't skipped is always used, if
    its clocks don't change, or its offsets show them moving by one hour.
 9. A labeled bend is in weather that its period saw, or a note says that it isn't.
 10. No base load, estimate of use or drawn line is ever below zero.
-11. Whatever valid readings a skipped date has, the report, the chart and the table are the same.
+11. Whatever valid readings a skipped date has, the report, the chart and the table are the same, so
+    long as the file's first and last dates stay as they are.
 12. Every date from the file's first to its last is exactly one of used, excluded and skipped, and
     the table agrees with the report's counts.
 13. No day is left out for being odd.
+14. The total's count is exactly the number of days that went into it, and the chart gives the same
+    total and count as the report.
 
 ## Other rules that a user would notice
 - A bad row stops the run, and is named by its line. That includes a repeated hour, a time that isn't
@@ -37,7 +42,7 @@
 - A date with no rows, between the file's first date and its last, counts as excluded, unless it's
   skipped.
 - A skipped date counts once, as skipped, and toward no other note. A bad row in it still stops the
-  run. Its period keeps its first and last dates.
+  run. Its period keeps its first and last dates, so its rows still mark where the file begins or ends.
 - Each `--skip` is cut to the file's first and last dates. One that's wholly outside them exits with
   2, even if a period is empty too. A file with no rows has no such dates, and exits with 1.
 - A missing hour in a day that's used is taken to be like the day's others.
@@ -71,9 +76,9 @@
 - A base load is only given for a line with a level stretch, so not for a sloped one, or one that
   turns from heating straight to cooling.
 - Wherever a line runs below zero, it's read as 0: in the base load, at each temperature of the
-  estimate before averaging, in finding odd days, in the table and in the chart. There the axis starts
-  at 0, and the line runs along it, with no mark or label where they meet. The fitting, the choice of
-  shape, the typical error and the margin's width go by the line as it was fitted.
+  estimate before averaging, in the total, in finding odd days, in the table and in the chart. There
+  the axis starts at 0, and the line runs along it, with no mark or label where they meet. The fitting,
+  the choice of shape, the typical error and the margin's width go by the line as it was fitted.
 - A typical error of up to 0.5% of the period's mean daily energy, plus 0.001 kWh, is too small to
   count. A line earns no slope or bend by fitting more closely than that.
 - Of two adequate lines that are equally simple, the closer is taken.
@@ -86,6 +91,14 @@
 - Otherwise a line is fitted to all of its period's days, including those that the comparison leaves
   out.
 - A difference of 0.05 kWh a day or less is never called a clear change.
+- The total since the change is given exactly when the verdict announces a change. It ends the
+  report's first paragraph, and the chart's subtitle.
+- It adds up Before's line less the day's own energy, for each of After's used days in the shared
+  weather, odd or not. It isn't scaled up for any other date.
+- Only its sum is rounded, to a whole kWh, with a half going away from zero. A sum within a
+  ten-millionth of a kWh of a half is taken for that half, since the arithmetic isn't exact.
+- It says "less" or "more" by its own sign, whatever the verdict says, and neither if it rounds to 0.
+  Both of its numbers have commas from 1,000.
 - The chart and the table each replace a file of the same name. If either names the input, or both
   name one file, however it's spelled and whether or not it exists yet, nothing is written.
 - The chart is saved first, then the table, and then the report is printed. A failure stops the rest,
