@@ -16,8 +16,17 @@ pub fn Estimate.is_clear(self) -> Bool {
   @saving().abs() > max(@margin, 0.05)
 }
 
-// `weather` has the temperature of each day, from either period, that the estimate covers.
-pub data Comparison { overlap: Overlap, weather: List<Temperature>, estimate: Estimate? }
+// The energy saved since the change, which is negative if more was used, and the days added up.
+pub data Total { kwh: F64, day_count: Int }
+
+// `weather` has the temperature of each day, from either period, that the estimate covers. There's
+// only a total if the estimate is clear.
+pub data Comparison {
+  overlap: Overlap,
+  weather: List<Temperature>,
+  estimate: Estimate?,
+  total: Total?,
+}
 
 fn estimate_over(
   weather: [Temperature],
@@ -29,6 +38,16 @@ fn estimate_over(
     before: before.fit.line.mean_kwh(weather),
     after: after.fit.line.mean_kwh(weather),
     margin: margin.of_saving(before, after, weather, reach),
+  }
+}
+
+// Outside the shared weather, Before's line is only a guess, so a day there adds nothing.
+fn total_over(weather: [Temperature], before: Signature, after: Signature) -> Total {
+  shared = Set.of(weather)
+  counted = after.period.days.filter(day => shared.has(day.temperature))
+  Total {
+    kwh: counted.sum(day => before.fit.line.kwh_at(day.temperature) - day.kwh),
+    day_count: counted.size,
   }
 }
 
@@ -60,5 +79,6 @@ pub fn compare(
   weather = shared.before + shared.after
   has_enough = min(shared.before.size, shared.after.size) >= min_days
   estimate = if has_enough { some(estimate_over(weather, before, after, reach)) } else { none }
-  Comparison { overlap: shared, weather, estimate }
+  total = if estimate?.is_clear() == true { some(total_over(weather, before, after)) } else { none }
+  Comparison { overlap: shared, weather, estimate, total }
 }

@@ -172,3 +172,44 @@ test "a difference has to exceed both its margin and 0.05 kWh" {
   expect Estimate { before: difference, after: 0.0, margin }.is_clear() == is_clear
   expect Estimate { before: 0.0, after: difference, margin }.is_clear() == is_clear
 }
+
+fn total_of(before: [Day], after: [Day]) -> Total? {
+  compare(signature_of(before), signature_of(after), 1.0, 10).total
+}
+
+fn expect_total(before: [Day], after: [Day], kwh: F64, day_count: Int) {
+  total = total_of(before, after) else panic("the change is clear")
+  expect is_near(total.kwh, kwh) and total.day_count == day_count
+}
+
+test "the total has each day's own saving, and not the daily figure" {
+  // After has 10 days that save 5 kWh, and 20 that save 2.5. The daily figure is 3.9.
+  before = Home { heating: 2.0 }.exact_days(List.filled(30, 5.0) + List.filled(10, 10.0))
+  after = Home { heating: 1.5 }.exact_days(List.filled(10, 5.0) + List.filled(20, 10.0))
+  expect_total(before, after, 100.0, 30)
+}
+
+test "there's no total without a clear change" {
+  home = Home { heating: 2.0 }
+  after = each(home.exact_days(mild_winter), Home {}.exact_days(spread(21.0, 30.0, 41)))
+  expect total_of(home.exact_days(hard_winter), after) is none
+}
+
+test "weather that Before never saw adds nothing to the total, or to its count" {
+  // These are colder than all of Before's days, in the gap between them, and warmer than all.
+  unseen = each(spread(-9.0, -0.1, 15), spread(4.1, 6.9, 15), spread(10.1, 35.0, 60))
+  weather = spread(0.0, 3.0, 10) + spread(8.0, 10.0, 10)
+  before = Home { base: 12.0, heating: 2.0, cooling: 3.0 }.exact_days(weather)
+  after = Home { base: 10.0, heating: 2.0, cooling: 3.0 }.exact_days(weather + unseen)
+  expect_total(before, after, 40.0, 20)
+}
+
+test "a heater that runs flat out in a harder winter doesn't add to the total" {
+  // Before's line would go on rising below 0 °C, and make a saving of 110 kWh there.
+  home = Home { heating: 2.0 }
+  after = homes.days_of(
+    spread(-10.0, 10.0, 21),
+    at => home.kwh(max(at, 0.0)) - if at < 0.0 { 0.0 } else { 15.0 },
+  )
+  expect_total(home.exact_days(spread(0.0, 10.0, 11)), after, 165.0, 11)
+}
