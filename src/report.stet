@@ -4,11 +4,14 @@ import ./days { mean_kwh, temperature_span }
 import ./fit { Signature }
 import ./line { Bend, Line, Ramp }
 import ./odd { odd_days }
-import ./savings { Estimate }
+import ./savings { Estimate, Total }
 import ./study { Study, unseen_bends }
 import ./units { Scale }
 
 const most_odd_runs = 5
+
+// A sum of floats can fall just short of an exact half. This is a tenth of a reading's last digit.
+const tie_slack_kwh = 1e-7
 
 pub fn day_count(count: Int) -> Text { count.with_noun("day", "days") }
 
@@ -165,6 +168,13 @@ pub fn interval_text(estimate: Estimate) -> Text {
   "{tenths(low)} to {tenths(high)} kWh a day"
 }
 
+// Describes a total, as in "1,204 kWh less, over 151 days".
+pub fn total_text(total: Total) -> Text {
+  whole = (total.kwh.abs() + tie_slack_kwh).round().to_int() else panic("the readings are bounded")
+  direction = if whole == 0 { "" } else if total.kwh > 0.0 { " less" } else { " more" }
+  "{whole.with_commas()} kWh{direction}, over {day_count(total.day_count)}"
+}
+
 pub fn shared_days_text(study: Study) -> Text {
   overlap = study.comparison.overlap
   "{overlap.before.size} before and {overlap.after.size} after"
@@ -188,6 +198,7 @@ fn comparison_section(study: Study) -> Text {
     facts.push("same weather: needs {day_count(study.rules.min_days)} from each period")
   }
 
+  if study.comparison.total is some(total) { facts.push("since the change: {total_text(total)}") }
   section(verdict(study), facts)
 }
 

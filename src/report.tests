@@ -17,6 +17,28 @@ test interval_text {
   Estimate { before: 20.0, after: 19.0, margin: 1.02 } => "0.0 to 2.0 kWh a day"
 }
 
+test total_text {
+  Total { kwh: 1204.4, day_count: 151 }  => "1,204 kWh less, over 151 days"
+  Total { kwh: -999.5, day_count: 1000 } => "1,000 kWh more, over 1,000 days"
+  Total { kwh: 2.5, day_count: 3 }       => "3 kWh less, over 3 days"
+  Total { kwh: 0.5, day_count: 3 }       => "1 kWh less, over 3 days"
+  Total { kwh: -0.5, day_count: 3 }      => "1 kWh more, over 3 days"
+  Total { kwh: 0.499999, day_count: 3 }  => "0 kWh, over 3 days"
+  Total { kwh: -0.499999, day_count: 3 } => "0 kWh, over 3 days"
+  Total { kwh: 0.0, day_count: 3 }       => "0 kWh, over 3 days"
+}
+
+test "readings that add up to exactly a half round away from zero" {
+  // Each day after the change differs by 0.3, 0.9, 1.5 … kWh, which few floats hold exactly.
+  (odd, count) = (1 + 2 * each(0..6), each(5, 1005))
+  (sign, word) = each((-1.0, "less"), (1.0, "more"))
+  before = Home { base: 24.0 }.exact_days(List.filled(5, 5.0))
+  after = Home { base: 24.0 + sign * 0.3 * F64(odd) }.exact_days(List.filled(count, 5.0))
+  whole = (3 * odd * count + 5) / 10
+  expect text(study_of(before, after, min_days: 3))
+    .contains("since the change: {whole.with_commas()} kWh {word}, ")
+}
+
 test "a change is only announced beyond its margin, and in its own direction" {
   (kwh, finding, interval) = each(
     (18.0, "the home used 2.0 kWh a day less (10.0%)", "0.1 to 3.9"),
