@@ -105,7 +105,9 @@ fn shared_weather(frame: Frame, study: Study) -> List<Html> {
 
 fn subtitle(study: Study) -> Text {
   if study.comparison.estimate is some(estimate) {
-    return "With about 95% confidence, the saving is {report.interval_text(estimate)}."
+    confidence = "With about 95% confidence, the saving is {report.interval_text(estimate)}."
+    total = study.comparison.total else return confidence
+    return "{confidence} Since the change: {report.total_text(total)}."
   }
 
   "Days at temperatures that both periods saw: {report.shared_days_text(study)}."

@@ -234,12 +234,16 @@ test "the chart says what the printed report does" (seed: u32) {
     expect bars[index].starts_with("{from}|After|{to}|{between(fact, "which is ", "\n")}|")
   }
 
+  total = comparison.cut_text("\n  since the change: ").1
+  expect (total is not none) == comparison.starts_with("In the same weather, the home used ")
+  since = total.map(words => " Since the change: {words}.") else ""
   [subheading] = elements(chart, "subtitle quiet").map(wording) else panic("there's one subtitle")
   expect subheading
     == if comparison.starts_with("No estimate") {
       "Days at temperatures that both periods saw: {between(comparison, "that weather: ", "\n")}."
     } else {
-      "With about 95% confidence, the saving is {between(comparison, "confidence: ", "\n")}."
+      interval = between(comparison, "confidence: ", "\n")
+      "With about 95% confidence, the saving is {interval}.{since}"
     }
 }
 
@@ -262,6 +266,12 @@ test "a saving inside its margin isn't the chart's title" {
   expect elements(chart, "title").map(wording)
     == ["In the same weather, there's no clear change in energy use"]
   expect chart.contains(">With about 95% confidence, the saving is -0.9 to 2.9 kWh a day.<")
+}
+
+test "the subtitle ends with the total, which leaves out the 8 days that only After saw" {
+  expect elements(svg(retrofit()), "subtitle quiet").map(wording) == [
+    "With about 95% confidence, the saving is 1.3 to 1.3 kWh a day. Since the change: 69 kWh less, over 52 days.",
+  ]
 }
 
 test "the panel's four bars share one scale" {
