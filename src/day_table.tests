@@ -117,3 +117,26 @@ test "a skipped date's readings change nothing in the report, the chart or the t
   expect chart.svg(one) == chart.svg(other)
   expect csv(one) == csv(other)
 }
+
+test "the report's total can be added up again from the table's shared days" (seed: u32) {
+  // Before uses 240 kWh on each day, from 0 to 19 °C, so its line is known and the change is clear.
+  var rng = random.new(seed)
+  var log = random_log(edit rng)
+  for index in 0..log_days / 2 {
+    day = Day { date: nth_date(index), temperature: Temperature.units(10 * index), kwh: 240.0 }
+    log[index] = homes.hourly_csv([day]).trim_prefix("time,kwh,temp_c\n")
+  }
+
+  findings = study_with(log, random_skips(edit rng))
+  (saved, printed) = (csv(findings), report.text(findings))
+  energies = saved.lines()
+    .map(row => row.split(',').list())
+    .filter(row => row[1] == "after" and row[7] == "yes")
+    .map(row => row[4].trim_suffix(".00").to_int() else panic("each reading is whole"))
+  if energies.size < 5 {
+    expect not printed.contains("since the change")
+  } else {
+    total = energies.sum(kwh => 240 - kwh).with_commas()
+    expect printed.contains("  since the change: {total} kWh less, over {energies.size} days\n\n")
+  }
+}

@@ -65,3 +65,8 @@ grep -q '^Skipped 10,000 days ' report
 test "$(grep -c ',skipped,' days.csv)" -eq 10000
 test "$(grep -c ',used,' days.csv)" -eq "$(grep -c "class='day " century.svg)"
 test "$(wc -l < days.csv)" -eq 36501
+
+# The total counts After's days in the shared weather, and the chart has the same one.
+total=$(sed -n 's/^  since the change: //p' report)
+test "$(echo "${total#* over }" | tr -d ,)" = "$(grep -c ',after,used,.*,yes,[a-z]*$' days.csv) days"
+grep -q -F "a day. Since the change: $total.<" century.svg
