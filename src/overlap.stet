@@ -17,6 +17,10 @@ pub spec fn seen_by(days: [Day], other: [Day], reach: Temperature) -> [Temperatu
   days.map(day => day.temperature).filter(temperature => saw(other, temperature, reach))
 }
 
+pub spec fn days_seen_by(days: [Day], other: [Day], reach: Temperature) -> [Day] {
+  days.filter(day => saw(other, day.temperature, reach))
+}
+
 pub fn has_seen(days: [Day], temperature: Temperature, reach: Temperature) -> Bool {
   claim result == saw(days, temperature, reach)
 
@@ -80,6 +84,21 @@ proof fn keeps_shared_days(days: [Day], other: [Day], shared: [Temperature], rea
     days.map(day => day.temperature),
     temperature => shared.has(temperature),
     temperature => saw(other, temperature, reach),
+  )
+}
+
+// A period's shared temperatures pick out its shared days, and there's one for each of them.
+pub proof fn picks_shared_days(days: [Day], other: [Day], reach: Temperature) {
+  claim identical(
+    days.filter(day => seen_by(days, other, reach).has(day.temperature)),
+    days_seen_by(days, other, reach),
+  )
+  claim days_seen_by(days, other, reach).size == seen_by(days, other, reach).size
+
+  filter_same(
+    days,
+    day => seen_by(days, other, reach).has(day.temperature),
+    day => saw(other, day.temperature, reach),
   )
 }
 

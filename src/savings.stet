@@ -1,7 +1,9 @@
 // Compares the two periods by running the same days of weather through both lines.
+import ./days { Day }
 import ./fit { MinDays, Signature }
+import ./line { Line }
 import ./margin
-import ./overlap { Overlap, saw, seen_by }
+import ./overlap { Overlap, days_seen_by, saw, seen_by }
 import ./units { Temperature }
 
 // Each period's kWh a day, in the same weather, and the 95% margin on their difference.
@@ -18,6 +20,12 @@ pub fn Estimate.is_clear(self) -> Bool {
 
 // The energy saved since the change, which is negative if more was used, and the days added up.
 pub data Total { kwh: F64, day_count: Int }
+
+// The sum and the count are both of just these days.
+pub spec fn Total.adds_up(self, days: [Day], line: Line) -> Bool {
+  identical(@kwh, days.sum(day => line.kwh_at(day.temperature) - day.kwh))
+    and @day_count == days.size
+}
 
 // `weather` has the temperature of each day, from either period, that the estimate covers. There's
 // only a total if the estimate is clear.
@@ -43,7 +51,17 @@ fn estimate_over(
 
 // Outside the shared weather, Before's line is only a guess, so a day there adds nothing.
 fn total_over(weather: [Temperature], before: Signature, after: Signature) -> Total {
+  claim result.adds_up(
+    after.period.days.filter(day => weather.has(day.temperature)),
+    before.fit.line,
+  )
+
   shared = Set.of(weather)
+  proof filter_same(
+    after.period.days,
+    day => shared.has(day.temperature),
+    day => weather.has(day.temperature),
+  )
   counted = after.period.days.filter(day => shared.has(day.temperature))
   Total {
     kwh: counted.sum(day => before.fit.line.kwh_at(day.temperature) - day.kwh),
@@ -73,12 +91,24 @@ pub fn compare(
   claim (result.estimate is not none)
     == (result.overlap.before.size >= min_days and result.overlap.after.size >= min_days)
 
+  claim (result.total is not none) == (result.estimate is some(estimate) and estimate.is_clear())
+  claim if result.total is some(total) {
+    total.adds_up(days_seen_by(after.period.days, before.period.days, reach), before.fit.line)
+      and total.day_count == result.overlap.after.size
+  }
+
   shared = overlap.find(before.period.days, after.period.days, reach)
 
   // Taking the days of both favors neither, so swapping the periods only changes the sign.
   weather = shared.before + shared.after
+  proof overlap.picks_shared_days(after.period.days, before.period.days, reach)
   has_enough = min(shared.before.size, shared.after.size) >= min_days
   estimate = if has_enough { some(estimate_over(weather, before, after, reach)) } else { none }
-  total = if estimate?.is_clear() == true { some(total_over(weather, before, after)) } else { none }
+  total = if estimate?.is_clear() == true {
+    some(total_over(shared.after, before, after))
+  } else {
+    none
+  }
+
   Comparison { overlap: shared, weather, estimate, total }
 }

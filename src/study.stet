@@ -4,7 +4,7 @@ import ./dates { Run }
 import ./days { EmptyPeriod, MissingHours, unskipped }
 import ./fit { MinDays, Signature, is_supported }
 import ./line { Bend }
-import ./overlap { has_seen, saw, seen_by }
+import ./overlap { days_seen_by, has_seen, saw, seen_by }
 import ./readings { Readings }
 import ./savings { Comparison }
 import ./units { Scale, Temperature }
@@ -75,6 +75,21 @@ pub type Study {
   claim (@comparison.estimate is not none)
     == (@comparison.overlap.before.size >= @rules.min_days
       and @comparison.overlap.after.size >= @rules.min_days)
+
+  // There's a total exactly when the change is clear.
+  claim (@comparison.total is not none)
+    == (@comparison.estimate is some(estimate) and estimate.is_clear())
+
+  // It sums and counts each of After's used days whose temperature Before saw, and no other.
+  claim if @comparison.total is some(total) {
+    total.adds_up(
+      days_seen_by(@after.period.days, @before.period.days, one_celsius_degree(@scale)),
+      @before.fit.line,
+    )
+  }
+
+  // It never rests on more or fewer of After's days than the verdict does.
+  claim if @comparison.total is some(total) { total.day_count == @comparison.overlap.after.size }
 
 pub fn Study.new(readings: Readings, rules: Rules) -> Study {
   claim if succeeds { result.scale == readings.scale and result.rules == rules }
