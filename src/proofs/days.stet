@@ -68,6 +68,7 @@ proof fn full_day_lacks_nothing(readings: [Reading]) {
   prove every skipped in 1..23 {
     if only_skips(skipped, readings) { hours_lacking(readings) == 0 }
   } by {
+    // The one unmeasured hour is the one that the clocks jumped over.
     if only_skips(skipped, readings) { skipped_hour_is_not_lacking(skipped, readings) }
   }
 }
