@@ -82,3 +82,92 @@ README.md or NOTES.md names each of these. The first four come with no note of t
   clock changes of seven time zones.
 - Outputs that reach the input or each other through links, pipes, and the table given back as input.
 - A century of hours over the whole range of temperatures (1.3 s), and dates from year 1 to 9999 (0.6 s).
+
+## 2027-01-08, at 9a27fd2
+Two more bugs, both smaller than those above, which are still open. This review looked at ordinary
+weather, part years and gaps between days.
+
+This script writes the inputs. Run each file with `--change 2025-07-01`.
+
+```python
+from datetime import date, timedelta
+from math import cos
+from random import Random
+
+def save(name, before, after, step=1):
+    with open(name, "w") as file:
+        print("time,kwh,temp_c", file=file)
+        for at, (t, kwh) in list(enumerate(before + after, -len(before)))[::step]:
+            day = date(2025, 7, 1) + timedelta(at)
+            for hour in range(24):
+                print(f"{day}T{hour:02}:00,{kwh / 24:.6f},{t}", file=file)
+
+def heated(base, weather): return [(t, base + 3 * max(15 - t, 0)) for t in weather]
+def season(mean): return [round(mean + 4 * cos(d) + 2 * cos(d / 3.7), 1) for d in range(120)]
+
+summer = heated(12, [9, 10, 11, 12, 12, 13, 13, 14, 14, 15] + list(range(16, 26)) * 8)
+save("summer.csv", summer, summer)
+
+rng, habit, days = Random(11), 0, []
+for t, kwh in heated(12, season(5) * 2):
+    habit = 0.7 * habit + rng.gauss(0, 2)
+    days.append((t, kwh + habit))
+save("daily.csv", days[:120], days[120:])
+save("gappy.csv", days[:120], days[120:], step=2)
+
+save("heater.csv", heated(0, season(10)), heated(0, season(14)))
+
+drift = [(t, kwh + d / 60) for d, (t, kwh) in enumerate(heated(12, season(5)))]
+save("drift.csv", drift, [(t, 0.9 * kwh) for t, kwh in drift])
+
+spring = heated(12, list(range(5, 16)) * 3) + [(t, 12 + 6 * (t - 21)) for t in range(23, 28)]
+save("spring.csv", spring, spring)
+```
+
+### Bug 3: a refused bend comes back as a turn from heating to cooling
+- **Input.** summer.csv: a home that heats below 15 °C and never cools, with nine days below that.
+- **Right answer.** No bend, and a note on the refused one. Nine days are too few, and NOTES.md says
+  that such a bend "isn't moved to where there are enough". Nothing should be labeled as cooling,
+  since the home uses exactly 12 kWh on every day from 15 to 25 °C.
+- **What it did.** The report and the chart both say "heating turns to cooling at 15.1 °C", above a
+  note that the bend at 15.0 °C was refused. The report's cooling is 0.01 kWh a day for each °C.
+- **How often.** In 83 of 1,641 noisy 90-day periods that had 4 to 9 days beyond their only bend. A
+  home that only cools gets a label for heating in the same way.
+
+### Bug 4: losing every other day narrows the margin, and announces a false saving
+- **Input.** gappy.csv, which is daily.csv without every second day. The home is unchanged, both
+  periods have the same weather, and its habits last about three days.
+- **Right answer.** No clear change, as it prints for daily.csv (-0.1 to 3.2 kWh a day). README.md
+  says that the margin allows "for errors that last several days", and half of the data can't make
+  the answer surer.
+- **What it did.** It announced a saving of 0.6 to 2.7 kWh a day, and a total of 99 kWh less.
+- **How often.** Over 1,000 seeds, it announced a change in 215 gappy files, and in 44 whole ones.
+  Other gaps matter less. In whole years of a similar home, it announced 90 of 1,000 with no gaps,
+  83 without weekends, 106 with half of the days lost at random, and 205 without every second day.
+
+### More gaps, for the owner to decide
+Each of these does what NOTES.md or README.md says.
+- **-99 and -99.9 are taken for temperatures,** though they're common markers for a missing one. In
+  the output of examples/home.py, set temp_c to -99 on every 100th line from 2025-07-01 on. The saving
+  goes from 8.4% to 12.0%, and the total from 673 to 946 kWh. The only new note lists five odd days.
+- **Reading a line as 0 can pass milder weather off as a saving,** against rule 6. heater.csv is an
+  unchanged meter on the heating alone, and gets "0.2 kWh a day less (2.0%)". With a base load of
+  10 kWh added, there's no clear change. In noise-free winters with 3 to 9 mild days before, a change
+  was announced in 60 of 229 when After was 5 °C milder, and in 15 with 3% noise. A ticket asked for
+  both the floor and the unchanged margin.
+- **A period that loses its bends can get a false base load.** spring.csv has 30 days of heating and
+  five of cooling. It gets "flat" and "base load: 28.2 kWh a day", for a true 12.
+- **A slow drift in a very steady home hides a saving.** In drift.csv, no day is more than about 1 kWh
+  from its line, yet an exact saving of 4.3 kWh a day gets an interval of -1.9 to 10.4. A simulated
+  home could do this. In similar homes, 0.3 kWh of daily noise was enough to end it.
+
+### What else I tried, and found sound
+- 20,000 homes with known lines, over 30 to 365 days. Without noise, each bend with 15 days on both
+  sides was found, or joined its neighbor in one turn whose typical error was at most 0.2 kWh. With
+  noise, an unchanged home had a change announced in 90 of 4,476 estimates.
+- 2,000 files with their periods swapped, and their temperatures shifted or mirrored. No verdict
+  changed, and swapping only changed the interval's sign.
+- Periods of two weeks, a year against three weeks, and `--min-days` from 3 to the largest number.
+- Outputs named as a folder, a full disk, standard output, or the input by a roundabout path. The
+  input was never touched. Malformed `--skip` ranges, CR line ends and a trailing `,,` are refused.
+- Charts in a browser, for a huge load in Fahrenheit, a tiny one, all zeros and a day at -99 °C.
