@@ -1,11 +1,7 @@
 # Notes
 
 ## Open questions about the spec
-- **Should the total since the change include days in weather that Before never saw?** It doesn't.
-  The ticket adds up "each of After's used days", but SPEC.md and rule 5 allow savings only from
-  temperatures that both periods saw, and the ticket doesn't lift that. Elsewhere Before's line is a
-  guess: a winter's line would charge a whole summer's energy to the change. So those days add
-  nothing and aren't counted. If Before saw all of After's weather, the total is just the ticket's.
+None.
 
 ## Rules that must always hold
 1. A day with too many missing hours is never used, and every day that's left out is counted.
