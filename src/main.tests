@@ -980,3 +980,18 @@ test "an odd day counts toward the total, whose numbers have commas" with scenar
     """
   with_tool(() => expect_report(rows, "--change 2025-07-01 --max-missing 23", printed))
 }
+
+test "the marker -99 is a bad row, in either scale" with scenarios {
+  (column, cold, mild, range) =
+    each(("temp_c", 5, 5, "-70 to 70"), ("temp_f", -94, 41, "-94 to 158"))
+  rows = day_rows(List.filled(3, (cold, 1.0)), [(mild, 1.0)])
+    + hour_rows("2025-07-02", 0, 0, "1", -99)
+    + hour_rows("2025-07-03", 0, 23, "1", mild)
+  with_tool(() => {
+    write_file("log.csv", "time,kwh,{column}\n{rows}")
+    expect run_command("log.csv --change 2025-07-01") == CommandResult {
+      exit_code: 1,
+      stderr: "signature: line 98: {column} must be blank, or a number from {range}\n",
+    }
+  })
+}
