@@ -168,3 +168,16 @@ test "an offset can't follow a time that has none" {
     problem: :mixed_offsets,
   }
 }
+
+type Tenths = Int where -2000 <= it <= 2000
+
+test "a temperature is read exactly if it's within 70 °C of freezing" (tenths: Tenths) {
+  (column, is_weather) =
+    each(("temp_c", tenths.abs() <= 700), ("temp_f", (tenths - 320).abs() * 5 <= 700 * 9))
+  text = "time,kwh,{column}\n2026-01-31T07:00,1,{F64(tenths) / 10.0}"
+  if is_weather {
+    expect parse(text).hours[0].measurement?.degrees == Millionths.units(tenths * 100_000)
+  } else {
+    expect parse(text) fails BadInput { line: 2, problem: :bad_temperature(_) }
+  }
+}
