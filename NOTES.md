@@ -26,8 +26,9 @@ None.
 ## Other rules that a user would notice
 - A bad row stops the run, and is named by its line. That includes a repeated hour, a time that isn't
   on the hour, and a file in which only some times have offsets.
-- An hour's energy is from 0 to 1,000,000 kWh, and its temperature from -100 to 70 °C. So markers
-  such as -999 are refused, and so is a net meter's export of solar power.
+- An hour's energy is from 0 to 1,000,000 kWh, and its temperature from -70 to 70 °C (-94 to 158 °F),
+  including the ends. So markers such as -99 and -999 are refused, and so is a net meter's export of
+  solar power.
 - Columns may come in any order and case, and other columns are ignored, even if they share a name.
 - A row belongs to the date that's written in it, whatever its offset.
 - A day has 25 hours to be missing from if the offsets in its own rows go back by an hour or more, or

@@ -63,12 +63,12 @@ test "a line with no bend gets no start of heating" {
 }
 
 test "labels stay on the page and apart, when the bends are near an edge" {
-  weather = each(
-    spread(13.0, 24.0, 60) + spread(25.0, 70.0, 10),
-    spread(-90.0, 12.0, 10) + spread(13.0, 24.0, 60),
+  (weather, scale) = each(
+    (spread(13.0, 24.0, 60) + spread(25.0, 70.0, 10), units.Scale.celsius),
+    (spread(-90.0, 12.0, 10) + spread(13.0, 24.0, 60), units.Scale.fahrenheit),
   )
   days = Home { heating: 9.0, cooling: 9.0 }.exact_days(weather)
-  study = study_of(days, days)
+  study = study_of(days, days, scale)
   [heating, cooling] = place_labels(Frame(study), :before, study) else panic("there are two bends")
   expect heating.left >= page_margin
   expect heating.left + heating.width < cooling.left

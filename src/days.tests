@@ -82,7 +82,8 @@ test "every date is used, skipped or counted as excluded, in any order of rows" 
   expect after.days_without_rows() == absent.count(date => date.day >= 4)
 }
 
-type Row = absent | blank | measured(kwh: u8, degrees: i8)
+type WholeDegrees = Int where -94 <= it <= 158
+type Row = absent | blank | measured(kwh: u8, degrees: WholeDegrees)
 
 test "a day's numbers come from its measured hours alone" (rows: [Row; 24]) {
   // Another date's rows are mixed in with them.
@@ -95,7 +96,7 @@ test "a day's numbers come from its measured hours alone" (rows: [Row; 24]) {
       :measured(kwh, degrees) => {
         measurement = Measurement {
           kwh: readings.Kwh.units(Int(kwh) * 1_000_000),
-          degrees: readings.Degrees.units(Int(degrees) * 1_000_000),
+          degrees: readings.Degrees.units(degrees * 1_000_000),
         }
 
         hours.push(Reading { date: january(5), hour, measurement })

@@ -118,7 +118,7 @@ test "bad input is named, with its line" with scenarios {
     write_file("bad.csv", "time,kwh,temp_f\n2026-01-31T07:00,1,-999\n")
     expect run_command("bad.csv --change 2026-01-04") == CommandResult {
       exit_code: 1,
-      stderr: "signature: line 2: temp_f must be blank, or a number from -148 to 158\n",
+      stderr: "signature: line 2: temp_f must be blank, or a number from -94 to 158\n",
     }
 
     expect run_command("x --change 2026-01-04")

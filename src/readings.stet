@@ -3,11 +3,11 @@ import csv
 import time
 import ./units { Scale }
 
-// These ranges are far wider than any home or weather. They catch markers such as -999.
+// These ranges are wider than any home's use or weather. They catch markers such as -99 and -999.
 const max_kwh = 1_000_000
 pub type Millionths = Decimal(6)
 pub type Kwh = Millionths where 0 <= it <= max_kwh
-pub type Degrees = Millionths where -148 <= it <= 158
+pub type Degrees = Millionths where -94 <= it <= 158
 
 pub data Measurement { kwh: Kwh, degrees: Degrees }
 

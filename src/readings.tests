@@ -79,7 +79,7 @@ test "an impossible energy is refused" {
 }
 
 test "an impossible temperature is refused" {
-  degrees = each("-999", "-100.1", "70.1", "inf", "mild")
+  degrees = each("-999", "-100.1", "-99.9", "-99", "-70.1", "70.1", "inf", "mild")
   expect parse_lines("2026-01-31T07:00,,{degrees}") fails BadInput {
     line: 2,
     problem: :bad_temperature(:celsius),
@@ -156,7 +156,7 @@ test "each row is read once, unless it repeats any earlier one" (rows: List<Row>
 }
 
 test "each range includes its ends, in either scale" {
-  (column, lowest, highest) = each(("temp_c", -100, 70), ("temp_f", -148, 158))
+  (column, lowest, highest) = each(("temp_c", -70, 70), ("temp_f", -94, 158))
   start = "time,kwh,{column}\n2026-01-31T07:00,{each(0, 1_000_000)},{each(lowest, highest)}"
   expect parse(start).hours[0].measurement is not none
   expect parse("{start}.1") fails BadInput { line: 2, problem: :bad_temperature(_) }

@@ -2,8 +2,8 @@
 
 // `reach` is how far a day's temperature may be from another, and still count as having seen it.
 pub table Scale | column: Str | symbol: Str | lowest: Int | highest: Int | reach: Temperature {
-  celsius       | "temp_c"    | "°C"        | -100        | 70           | 1.0
-  fahrenheit    | "temp_f"    | "°F"        | -148        | 158          | 1.8
+  celsius       | "temp_c"    | "°C"        | -70         | 70           | 1.0
+  fahrenheit    | "temp_f"    | "°F"        | -94         | 158          | 1.8
 }
 
 // A day's mean, or a bend. Tenths are exact, so "colder than the bend" has no rounding in it.
