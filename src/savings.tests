@@ -213,3 +213,20 @@ test "a heater that runs flat out in a harder winter doesn't add to the total" {
   )
   expect_total(home.exact_days(spread(0.0, 10.0, 11)), after, 165.0, 11)
 }
+
+type Gap = Int where 0 <= it <= 400
+
+test "the same days in the same order give the same interval, whatever their dates" (
+  seed: u8,
+  gaps: [Gap; 4],
+) {
+  var rng = random.new(seed)
+  days = lived_days(60, 12.0, edit rng, temperature => Home { heating: 2.0 }.kwh(temperature))
+  var spaced = copy days, index = 0
+  for at in 0..spaced.size {
+    index += 1 + gaps[at % gaps.size]
+    spaced[at].date = homes.nth_date(index)
+  }
+
+  expect estimate_of(spaced[..30], spaced[30..]) == estimate_of(days[..30], days[30..])
+}
