@@ -22,6 +22,7 @@ None.
 13. No day is left out for being odd.
 14. The total's count is exactly the number of days that went into it, and the chart gives the same
     total and count as the report.
+15. The same used days, in the same order and periods, give the same interval, whatever their dates.
 
 ## Other rules that a user would notice
 - A bad row stops the run, and is named by its line. That includes a repeated hour, a time that isn't
@@ -87,6 +88,8 @@ None.
   margin widens to cover any of those days that are in the shared weather.
 - Otherwise a line is fitted to all of its period's days, including those that the comparison leaves
   out.
+- For errors that last several days, a used day's neighbor is its period's next used day, whatever
+  dates lie between.
 - A difference of 0.05 kWh a day or less is never called a clear change.
 - The total since the change is given exactly when the verdict announces a change. It ends the
   report's first paragraph, and the chart's subtitle.

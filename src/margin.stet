@@ -1,5 +1,4 @@
 // How far off a line's mean energy may be, over some weather. The margin aims at 95% confidence.
-import time
 import ./days { Day }
 import ./fit { Signature }
 import ./line { Bend, Line }
@@ -38,13 +37,12 @@ fn variance_if_independent(line: Line, days: [Day], weather: [Temperature]) -> F
 }
 
 // Visitors and holidays last for days, so neighboring days repeat each other's errors. Returns how
-// many days are then worth one independent day, from the correlation of each with the next.
+// many days are then worth one independent day, from the correlation of each with the next. A
+// habit outlasts a gap in the readings, so the dates between two days don't matter.
 fn days_per_independent_day(line: Line, days: [Day]) -> F64 {
   var products = 0.0
   for at in 1..days.size {
-    if time.days_between(days[at - 1].date, days[at].date) == 1 {
-      products += line.residual(days[at - 1]) * line.residual(days[at])
-    }
+    products += line.residual(days[at - 1]) * line.residual(days[at])
   }
 
   if products <= 0.0 { return 1.0 }

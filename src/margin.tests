@@ -39,10 +39,10 @@ test "repetition widens the margin, and leaves fewer degrees of freedom" {
   expect is_near(scatter(signature_of(wavering_days(10)), [5.0]), expected, 0.001)
 }
 
-test "days with an excluded one between them aren't neighbors" {
+test "days with an excluded one between them are still neighbors" {
   var days = wavering_days(10)
   for at in 0..days.size { days[at].date = nth_date(2 * at) }
-  expect days_per_independent_day(Line { shape: :flat, base: 10.0 }, days) == 1.0
+  expect is_near(days_per_independent_day(Line { shape: :flat, base: 10.0 }, days), 1.81 / 0.19)
 }
 
 test "each side of a bend has its own scatter, and counts by its share of the weather" {
