@@ -1027,3 +1027,47 @@ test "losing every other day doesn't make the answer surer" with scenarios {
     """
   with_tool(() => expect_report(rows, "--change 2025-07-01", printed))
 }
+
+// A day at each degree, for a home that heats below 14 °C and cools above 21 °C. It uses `share` of
+// its usual energy.
+fn steady_days(coldest: Int, warmest: Int, share: F64 = 1.0) -> List<(Int, F64)> {
+  List.filled_by(warmest - coldest + 1, index => {
+    degrees = coldest + index
+    (degrees, share * (0.5 + 0.1 * F64(max(14 - degrees, 0)) + 0.15 * F64(max(degrees - 21, 0))))
+  })
+}
+
+test "five hot days don't hide a saving, if After never saw such weather" with scenarios {
+  wave = [(25, 1.1), (27, 1.4), (29, 1.7), (28, 1.55), (26, 1.25)]
+  (usual, thrifty) = (steady_days(0, 20), steady_days(0, 20, 0.9))
+  rows = day_rows(usual + usual + wave, thrifty + thrifty)
+  printed = """
+    In the same weather, the home used 2.4 kWh a day less (10.0%)
+      both periods saw: 0.0 to 20.0 °C
+      days in that weather: 42 before and 42 after
+      as metered: from 25.0 to 21.6, which is 3.4 kWh a day less (13.7%)
+      same weather: from 24.0 to 21.6, which is 2.4 kWh a day less (10.0%)
+      saving, with about 95% confidence: 2.4 to 2.4 kWh a day
+      since the change: 101 kWh less, over 42 days
+
+    Before: 2025-05-15 to 2025-06-30, 47 days at 0.0 to 29.0 °C
+      shape: one bend, for heating
+      heating starts below 14.0 °C
+      base load: 12.0 kWh a day
+      2.40 kWh a day more for each °C colder
+      a typical day is 7.2 kWh off the line
+
+    After: 2025-07-01 to 2025-08-11, 42 days at 0.0 to 20.0 °C
+      shape: one bend, for heating
+      heating starts below 14.0 °C
+      base load: 10.8 kWh a day
+      2.16 kWh a day more for each °C colder
+      a typical day is 0.0 kWh off the line
+
+    No day was excluded: none has more than 2 hours missing.
+    Before: a line that bends at 14.0 °C and 21.0 °C was refused, as it needs 10 days on each side and between.
+    Before: kept 5 odd days, far from the line: 2025-06-26..2025-06-30.
+
+    """
+  with_tool(() => expect_report(rows, "--change 2025-07-01", printed))
+}
