@@ -3,9 +3,11 @@ import ./days { Day }
 import ./homes { Home, is_near, signature_of, spread }
 import ./units { as_float }
 
-fn estimate_of(before: [Day], after: [Day]) -> Estimate? {
-  compare(signature_of(before), signature_of(after), 1.0, 10).estimate
+fn comparison_of(before: [Day], after: [Day]) -> Comparison {
+  compare(signature_of(before), signature_of(after), 1.0, 10)
 }
+
+fn estimate_of(before: [Day], after: [Day]) -> Estimate? { comparison_of(before, after).estimate }
 
 fn saving_of(before: [Day], after: [Day]) -> F64 {
   (estimate_of(before, after) else panic("the periods overlap")).saving()
@@ -173,9 +175,7 @@ test "a difference has to exceed both its margin and 0.05 kWh" {
   expect Estimate { before: 0.0, after: difference, margin }.is_clear() == is_clear
 }
 
-fn total_of(before: [Day], after: [Day]) -> Total? {
-  compare(signature_of(before), signature_of(after), 1.0, 10).total
-}
+fn total_of(before: [Day], after: [Day]) -> Total? { comparison_of(before, after).total }
 
 fn expect_total(before: [Day], after: [Day], kwh: F64, day_count: Int) {
   total = total_of(before, after) else panic("the change is clear")
@@ -229,4 +229,33 @@ test "the same days in the same order give the same interval, whatever their dat
   }
 
   expect estimate_of(spaced[..30], spaced[30..]) == estimate_of(days[..30], days[30..])
+}
+
+type Few = Int where 1 <= it <= 9
+
+test "a few extreme days that the other period never saw count as if they'd been skipped" (
+  seed: u8,
+  few: Few,
+  place: u8,
+  is_hot: Bool,
+  is_before: Bool,
+) {
+  var rng = random.new(seed)
+  (season, spell) = if is_hot {
+    (spread(0.0, 21.0, 60), spread(26.0, 34.0, 9))
+  } else {
+    (spread(16.0, 37.0, 60), spread(3.0, 11.0, 9))
+  }
+
+  // The noise is too slight to move the refused bend into the season.
+  home = Home { heating: 3.0, cooling: 3.0 }
+  usual = homes.days_of(season, temperature => home.kwh(temperature) + 0.2 * rng.float())
+  other = Home { ..home, base: 7.0 }.noisy_days(season, edit rng)
+  at = Int(place) % usual.size
+  whole = usual[..at] + home.exact_days(spell.first_items(few)) + usual[at..]
+  if is_before {
+    expect comparison_of(whole, other) == comparison_of(usual, other)
+  } else {
+    expect comparison_of(other, whole) == comparison_of(other, usual)
+  }
 }
