@@ -23,6 +23,7 @@ None.
 14. The total's count is exactly the number of days that went into it, and the chart gives the same
     total and count as the report.
 15. The same used days, in the same order and periods, give the same interval, whatever their dates.
+16. Days that are set aside, and far from the shared weather, never widen the interval.
 
 ## Other rules that a user would notice
 - A bad row stops the run, and is named by its line. That includes a repeated hour, a time that isn't
@@ -84,10 +85,14 @@ None.
 - A shape other than flat is only tried with 3 days for each number that it fits, so two bends
   need 15.
 - When two bends are refused because too few days lie beyond one, those days are drawn, but the
-  other bend is fitted without them. If that leaves no bend with enough days, the line has none. The
-  margin widens to cover any of those days that are in the shared weather.
+  other bend is fitted without them. If that leaves no bend with enough days, the line has none.
 - Otherwise a line is fitted to all of its period's days, including those that the comparison leaves
   out.
+- In the margin, a day that's set aside counts like any other if it's in the shared weather, and
+  otherwise as if it were skipped. But if a shared temperature has only such unshared days within
+  1 °C, the line's miss on them widens the margin, for that temperature's days alone.
+- If that leaves fewer than three days on one side of a bend, the margin there takes the scatter of
+  all the days that it counts.
 - For errors that last several days, a used day's neighbor is its period's next used day, whatever
   dates lie between.
 - A difference of 0.05 kWh a day or less is never called a clear change.

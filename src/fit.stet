@@ -1,8 +1,8 @@
 // Chooses a period's line: the simplest adequate one, of those whose bends the days support.
-import ./days { Day, Period, mean_kwh }
+import ./days { Day, Period, mean_kwh, temperature_span }
 import ./least_squares
 import ./line { Line }
-import ./units { Temperature }
+import ./units { Span, Temperature }
 
 // Two days always lie on a line, so it takes a third to say anything.
 pub type MinDays = Int where it >= 3
@@ -13,9 +13,10 @@ const days_per_parameter = 3
 // A difference of 6 in the Bayesian information criterion is, by convention, strong evidence.
 const strong_evidence = 6.0
 
-// `refused` is the line that would have been chosen, if its bends had had enough days. `closest`
-// has the least error of all that were tried, and is only used to judge how sure `line` is.
-pub data Fit { line: Line, refused: Line?, closest: Line }
+// `line` is fitted to the days whose temperature is in `kept`, and any others are set aside.
+// `refused` is the line that all of the days would have got, if its bends had had enough of them.
+// `closest` has the least error over all of the days, and is only used to judge how sure `line` is.
+pub data Fit { line: Line, kept: Span, refused: Line?, closest: Line }
 
 spec fn fewest_on_a_side(temperature: Temperature, days: [Day]) -> Int {
   min(
@@ -119,6 +120,15 @@ fn simplest_adequate(lines: [Line], days: [Day]) -> Line {
     else panic("the best line is adequate")
 }
 
+fn closest_of(lines: [Line], days: [Day]) -> Line {
+  lines.min_by(line => line.squared_error(days)) else panic("there's always a flat line")
+}
+
+// Returns what `Fit.closest` would be, for a period with just these days.
+pub fn closest_line(days: [Day], min_days: MinDays) -> Line {
+  closest_of(lines_to_try(days, min_days), days)
+}
+
 // Leaves out the days beyond either bend of a two-bend line, if there are too few of them.
 fn without_short_ramps(line: Line, days: [Day], min_days: MinDays) -> List<Day> {
   [cold, hot] = line.bends() else return days
@@ -158,18 +168,20 @@ fn choose(days: [Day], min_days: MinDays) -> Fit {
   // The days on a refused ramp would lift a one-bend line's base load, and so move or hide its
   // bend.
   kept = without_short_ramps(wanted, days, min_days)
-  chosen = if kept.size == days.size {
-    simplest_adequate(supported, days)
+  (chosen, span) = if kept.size == days.size {
+    (simplest_adequate(supported, days), temperature_span(days))
+  } else if one_bend_line(kept, days, min_days) is some(line) {
+    (line, temperature_span(kept))
   } else {
-    one_bend_line(kept, days, min_days)
-      else simplest_adequate(supported.filter(line => line.bends().is_empty()), days)
+    straight = supported.filter(line => line.bends().is_empty())
+    (simplest_adequate(straight, days), temperature_span(days))
   }
 
   Fit {
     line: chosen,
+    kept: span,
     refused: if supported.has(wanted) { none } else { wanted },
-    closest: lines.min_by(line => line.squared_error(days))
-      else panic("there's always a flat line"),
+    closest: closest_of(lines, days),
   }
 }
 

@@ -1,18 +1,35 @@
 // How far off a line's mean energy may be, over some weather. The margin aims at 95% confidence.
 import ./days { Day }
-import ./fit { Signature }
+import ./fit { MinDays, Signature }
 import ./line { Bend, Line }
 import ./units { Temperature, as_float }
+
+// Returns the days that the margin goes by. The line misses a day that was set aside, but that only
+// matters if the day is compared.
+fn counted_days(signature: Signature, weather: [Temperature]) -> List<Day> {
+  shared = Set.of(weather)
+  signature.period.days.filter(day => {
+    signature.fit.kept.has(day.temperature) or shared.has(day.temperature)
+  })
+}
 
 // Bends divide a line into straight stretches, which are numbered from the coldest.
 fn stretch_of(temperature: Temperature, bends: [Bend]) -> Int {
   bends.count(bend => bend.temperature < temperature)
 }
 
-// The variance of a straight regression through `days`, at the mean of `weather`. A level stretch
-// gets the slope's term too, since it may have a slope that was too slight to find.
-fn stretch_variance(line: Line, days: [Day], weather: [Temperature]) -> F64 {
+// The variance of one day around a straight stretch of the line.
+fn day_variance(line: Line, days: [Day]) -> F64 {
   require days.size >= 3
+
+  line.squared_error(days) / (F64(days.size) - 2.0)
+}
+
+// The variance of a straight regression through `days`, at the mean of `weather`, as a multiple of
+// one day's. A level stretch gets the slope's term too, since it may have a slope that was too
+// slight to find.
+fn leverage(days: [Day], weather: [Temperature]) -> F64 {
+  require not days.is_empty()
 
   count = F64(days.size)
   center = days.sum(day => as_float(day.temperature)) / count
@@ -21,7 +38,7 @@ fn stretch_variance(line: Line, days: [Day], weather: [Temperature]) -> F64 {
   // Each temperature was rounded to a tenth. That much spread also keeps this from being zero.
   rounding = 0.1.powi(2) / 12.0
   spread = days.sum(day => (as_float(day.temperature) - center).powi(2) + rounding)
-  line.squared_error(days) / (count - 2.0) * (1.0 / count + distance.powi(2) / spread)
+  1.0 / count + distance.powi(2) / spread
 }
 
 // With its bends free to move, each stretch is in effect fitted alone, and has its own scatter.
@@ -30,7 +47,10 @@ fn variance_if_independent(line: Line, days: [Day], weather: [Temperature]) -> F
   var variance = 0.0
   for stretch, part in weather.group_by(temperature => stretch_of(temperature, bends)) {
     fitted = days.filter(day => stretch_of(day.temperature, bends) == stretch)
-    variance += (F64(part.size) / F64(weather.size)).powi(2) * stretch_variance(line, fitted, part)
+
+    // If most of a stretch's days were set aside, too few may be left to show its own scatter.
+    each_day = day_variance(line, if fitted.size >= 3 { fitted } else { days })
+    variance += (F64(part.size) / F64(weather.size)).powi(2) * (each_day * leverage(fitted, part))
   }
 
   variance
@@ -57,7 +77,7 @@ fn student_t(freedom: F64) -> F64 {
 
 // The margin that comes from the days' scatter around the line.
 fn scatter(signature: Signature, weather: [Temperature]) -> F64 {
-  (line, days) = (signature.fit.line, signature.period.days)
+  (line, days) = (signature.fit.line, counted_days(signature, weather))
   repetition = days_per_independent_day(line, days)
   freedom = max(F64(days.size) / repetition - F64(line.shape.parameters), 1.0)
   student_t(freedom) * (repetition * variance_if_independent(line, days, weather)).sqrt()
@@ -70,17 +90,34 @@ fn fitted_mean(line: Line, weather: [Temperature]) -> F64 {
 
 // A bend that was refused, or too slight to earn its place, may be real. This is how much it would
 // move the mean.
-fn shape_doubt(signature: Signature, weather: [Temperature]) -> F64 {
-  fitted_mean(signature.fit.closest, weather) - fitted_mean(signature.fit.line, weather)
+fn shape_doubt(signature: Signature, weather: [Temperature], min_days: MinDays) -> F64 {
+  days = counted_days(signature, weather)
+  closest = if days.size == signature.period.days.size {
+    signature.fit.closest
+  } else {
+    fit.closest_line(days, min_days)
+  }
+
+  fitted_mean(closest, weather) - fitted_mean(signature.fit.line, weather)
+}
+
+fn days_near(temperature: Temperature, days: [Day], reach: Temperature) -> List<Day> {
+  days.filter(day => temperature - reach <= day.temperature <= temperature + reach)
 }
 
 // A home may curve in a way that no shape follows, and days outside the weather pull the line too.
 // This is how much the mean would move if each temperature went by the days within `reach` of it.
 fn misfit(signature: Signature, weather: [Temperature], reach: Temperature) -> F64 {
-  (line, days) = (signature.fit.line, signature.period.days)
+  (line, days) = (signature.fit.line, counted_days(signature, weather))
   var total = 0.0
   for temperature, alike in weather.group_by(temperature => temperature) {
-    nearby = days.filter(day => temperature - reach <= day.temperature <= temperature + reach)
+    var nearby = days_near(temperature, days, reach)
+
+    // The period may only have seen this temperature by a day that's set aside just beyond it.
+    if nearby.is_empty() {
+      nearby = days_near(temperature, signature.period.days, reach)
+    }
+
     if nearby.is_empty() { panic("the period saw all of the weather") }
     total += F64(alike.size) * nearby.sum(day => line.residual(day)) / F64(nearby.size)
   }
@@ -94,9 +131,10 @@ pub fn of_saving(
   after: Signature,
   weather: [Temperature],
   reach: Temperature,
+  min_days: MinDays,
 ) -> F64 {
   // A missed bend shows in both of these, so adding them would count it twice.
-  by_shape = shape_doubt(before, weather) - shape_doubt(after, weather)
+  by_shape = shape_doubt(before, weather, min_days) - shape_doubt(after, weather, min_days)
   by_days = misfit(before, weather, reach) - misfit(after, weather, reach)
   scatter(before, weather).hypot(scatter(after, weather)) + max(by_shape.abs(), by_days.abs())
 }

@@ -1,5 +1,6 @@
-import ./homes { Home, is_near, nth_date, scattered_days, signature_of, spread }
+import ./homes { Home, days_of, is_near, nth_date, scattered_days, signature_of, spread }
 import ./line { Ramp }
+import ./units { Span }
 
 test "Student's t matches the tables" {
   (freedom, expected) = each((3.0, 3.182), (10.0, 2.228), (30.0, 2.042), (1000.0, 1.962))
@@ -67,8 +68,8 @@ test "each side of a bend has its own scatter, and counts by its share of the we
 test "both periods' scatter goes into the margin" {
   (steady, erratic) = (signature_of(wavering_days(1)), signature_of(scattered_days(10.0)))
   expected = (1.984.powi(2) / 98.0 + 2.023.powi(2) * 16.0 / 38.0).sqrt()
-  expect is_near(of_saving(steady, erratic, [5.0], 1.0), expected, 0.001)
-  expect is_near(of_saving(erratic, steady, [5.0], 1.0), expected, 0.001)
+  expect is_near(of_saving(steady, erratic, [5.0], 1.0, 10), expected, 0.001)
+  expect is_near(of_saving(erratic, steady, [5.0], 1.0, 10), expected, 0.001)
 }
 
 test "the margin covers the saving that the closest lines would have given" {
@@ -83,7 +84,7 @@ test "the margin covers the saving that the closest lines would have given" {
   )
   before.fit.closest.base = earlier
   after.fit.closest.base = later
-  expect is_near(of_saving(before, after, [5.0], 1.0), expected)
+  expect is_near(of_saving(before, after, [5.0], 1.0, 10), expected)
 }
 
 // Its flat line is at 10 kWh, though the days at 0 and 1 °C average 13.
@@ -104,9 +105,62 @@ test "the margin covers the larger of the misfit and the closest lines' saving" 
   (closest, expected) = each((10.0, 3.0), (12.0, 3.0), (14.0, 4.0))
   exact.fit.closest.base = closest
   humped = humped_signature()
-  expect is_near(of_saving(humped, exact, [0.0], 1.0), scatter(humped, [0.0]) + expected)
-  expect is_near(of_saving(exact, humped, [0.0], 1.0), scatter(humped, [0.0]) + expected)
+  expect is_near(of_saving(humped, exact, [0.0], 1.0, 10), scatter(humped, [0.0]) + expected)
+  expect is_near(of_saving(exact, humped, [0.0], 1.0, 10), scatter(humped, [0.0]) + expected)
 
   // A misfit that both periods share doesn't move their difference.
-  expect is_near(of_saving(humped, humped, [0.0], 1.0), 2.0.sqrt() * scatter(humped, [0.0]))
+  expect is_near(of_saving(humped, humped, [0.0], 1.0, 10), 2.0.sqrt() * scatter(humped, [0.0]))
+}
+
+// Its flat line is at 10 kWh, through 20 days at 5 °C. The `hot` days are set aside, and each uses
+// 1 kWh for every degree.
+fn signature_without(hot: [Temperature]) -> Signature {
+  var signature = signature_of(Home {}.exact_days(List.filled(20, 5.0)) + days_of(hot, as_float))
+  signature.fit.line = Line { shape: :flat, base: 10.0 }
+  signature.fit.kept = Span { low: 5.0, high: 5.0 }
+  signature
+}
+
+// The other period is exactly on its line, in all of the weather.
+fn margin_of(signature: Signature, weather: [Temperature]) -> F64 {
+  of_saving(signature, signature_of(Home {}.exact_days(weather)), weather, 1.0, 10)
+}
+
+test "days set aside count like any others, if they're all in the shared weather" {
+  weather: List<Temperature> = [5.0, 5.0, 30.0, 40.0]
+  var whole = signature_without([30.0, 40.0])
+  whole.fit.kept.high = 40.0
+  expect margin_of(signature_without([30.0, 40.0]), weather) == margin_of(whole, weather)
+  expect margin_of(whole, weather) > (20.0 + 30.0) / 4.0
+}
+
+test "of the days set aside, only those in the shared weather count" {
+  weather: List<Temperature> = [5.0, 5.0, 30.0]
+  expect margin_of(signature_without([30.0, each(30.1, 40.0)]), weather)
+    == margin_of(signature_without([30.0]), weather)
+}
+
+test "a day set aside just beyond the shared weather doesn't count, if others are as near" {
+  expect margin_of(signature_without([5.1]), [5.0, 5.0, 5.0]) == 0.0
+}
+
+test "weather that only a day set aside is near gets that day's miss, and no other weather does" {
+  expect is_near(margin_of(signature_without([30.0, 40.0]), [5.0, 5.0, 5.0, 29.0]), 20.0 / 4.0)
+}
+
+test "a stretch that's left with too few days takes the whole period's scatter" {
+  // Of the three cold days, two are set aside. The ten warm ones are 1 kWh off the line.
+  var days = Home { heating: 2.0 }.exact_days(List.filled(10, 20.0) + [5.0, -9.0, -9.0])
+  for at in 0..10 { days[at].kwh += (-1.0).powi(at) }
+
+  var signature = signature_of(days)
+  signature.fit.kept = Span { low: 5.0, high: 20.0 }
+  signature.fit.line = Line {
+    shape: :heating,
+    base: 10.0,
+    heating: Ramp { start: 15.0, slope: 2.0 },
+  }
+
+  // Three parameters leave 8 degrees of freedom, for which Student's t is 2.306.
+  expect is_near(scatter(signature, [5.0]), 2.306 * (10.0 / 9.0).sqrt(), 0.001)
 }

@@ -1,5 +1,4 @@
 import random
-import ./fit { Fit }
 import ./homes { Home, nth_date, signature_of, spread }
 import ./line { Ramp }
 import ./units { Temperature }
@@ -15,7 +14,8 @@ fn odd_kwh(line: Line, points: [(Temperature, F64)]) -> List<F64> {
     days.push(Day { date: nth_date(index), temperature, kwh })
   }
 
-  signature = Signature { ..signature_of(days), fit: Fit { line, refused: none, closest: line } }
+  var signature = signature_of(days)
+  signature.fit.line = line
   odd_days(signature).map(day => day.kwh)
 }
 

@@ -41,11 +41,12 @@ fn estimate_over(
   before: Signature,
   after: Signature,
   reach: Temperature,
+  min_days: MinDays,
 ) -> Estimate {
   Estimate {
     before: before.fit.line.mean_kwh(weather),
     after: after.fit.line.mean_kwh(weather),
-    margin: margin.of_saving(before, after, weather, reach),
+    margin: margin.of_saving(before, after, weather, reach, min_days),
   }
 }
 
@@ -85,7 +86,10 @@ pub fn compare(
   claim if result.estimate is some(estimate) {
     identical(estimate.before, before.fit.line.mean_kwh(result.weather))
       and identical(estimate.after, after.fit.line.mean_kwh(result.weather))
-      and identical(estimate.margin, margin.of_saving(before, after, result.weather, reach))
+      and identical(
+        estimate.margin,
+        margin.of_saving(before, after, result.weather, reach, min_days),
+      )
   }
 
   claim (result.estimate is not none)
@@ -103,7 +107,12 @@ pub fn compare(
   weather = shared.before + shared.after
   proof overlap.picks_shared_days(after.period.days, before.period.days, reach)
   has_enough = min(shared.before.size, shared.after.size) >= min_days
-  estimate = if has_enough { some(estimate_over(weather, before, after, reach)) } else { none }
+  estimate = if has_enough {
+    some(estimate_over(weather, before, after, reach, min_days))
+  } else {
+    none
+  }
+
   total = if estimate?.is_clear() == true {
     some(total_over(shared.after, before, after))
   } else {
