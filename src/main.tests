@@ -1071,3 +1071,66 @@ test "five hot days don't hide a saving, if After never saw such weather" with s
     """
   with_tool(() => expect_report(rows, "--change 2025-07-01", printed))
 }
+
+test "a refused start of heating doesn't come back as a turn to cooling" with scenarios {
+  cool = [9, 10, 11, 12, 12, 13, 13, 14, 14, 15]
+  before = cool.map(degrees => (degrees, 0.5 + 0.125 * F64(15 - degrees)))
+    + List.filled_by(80, index => (16 + index % 10, 0.5))
+  rows = day_rows(before, List.filled_by(10, index => (16 + index, 0.45)))
+  printed = """
+    In the same weather, the home used 1.2 kWh a day less (10.0%)
+      both periods saw: 16.0 to 25.0 °C
+      days in that weather: 80 before and 10 after
+      as metered: from 12.9 to 10.8, which is 2.1 kWh a day less (16.3%)
+      same weather: from 12.0 to 10.8, which is 1.2 kWh a day less (10.0%)
+      saving, with about 95% confidence: 1.2 to 1.2 kWh a day
+      since the change: 12 kWh less, over 10 days
+
+    Before: 2025-04-02 to 2025-06-30, 90 days at 9.0 to 25.0 °C
+      shape: flat
+      base load: 12.0 kWh a day
+      a typical day is 3.2 kWh off the line
+
+    After: 2025-07-01 to 2025-07-10, 10 days at 16.0 to 25.0 °C
+      shape: flat
+      base load: 10.8 kWh a day
+      a typical day is 0.0 kWh off the line
+
+    No day was excluded: none has more than 2 hours missing.
+    Before: a line that bends at 15.0 °C was refused, as it needs 10 days on each side.
+    Before: kept 5 odd days, far from the line: 2025-04-02..2025-04-06.
+
+    """
+  with_tool(() => expect_report(rows, "--change 2025-07-01", printed))
+}
+
+test "a winter's few mild days aren't set aside" with scenarios {
+  winter = List.filled_by(15, index => (index - 5, 3.0 - 0.125 * F64(index)))
+  mild = List.filled_by(15, index => (16 + index % 5, 0.5))
+  rows = day_rows(winter + mild[..5] + [(20, 0.5)], winter + mild)
+  printed = """
+    In the same weather, there's no clear change in energy use
+      both periods saw: -5.0 to 10.0 °C, 15.0 to 20.0 °C
+      days in that weather: 21 before and 30 after
+      as metered: from 39.9 to 31.5, which is 8.4 kWh a day less (21.0%)
+      same weather: from 35.0 to 34.9, which is 0.0 kWh a day less (0.1%)
+      saving, with about 95% confidence: -19.5 to 19.5 kWh a day
+
+    Before: 2025-06-10 to 2025-06-30, 21 days at -5.0 to 20.0 °C
+      shape: sloped, with no bend
+      2.48 kWh a day more for each °C colder
+      a typical day is 2.8 kWh off the line
+
+    After: 2025-07-01 to 2025-07-30, 30 days at -5.0 to 20.0 °C
+      shape: one bend, for heating
+      heating starts below 15.0 °C
+      base load: 12.0 kWh a day
+      3.00 kWh a day more for each °C colder
+      a typical day is 0.0 kWh off the line
+
+    No day was excluded: none has more than 2 hours missing.
+    Before: a line that bends at 15.0 °C was refused, as it needs 10 days on each side.
+
+    """
+  with_tool(() => expect_report(rows, "--change 2025-07-01", printed))
+}
