@@ -81,6 +81,23 @@ test "the labeled bends are the home's own, for exactly the ramps that have enou
   expect choose(home.exact_days(weather), 10).line.bends() == bends
 }
 
+test "a home that only heats, or only cools, is never labeled as doing the other" {
+  (home, bend) = each(
+    (Home { heating: 3.0 }, Bend { kind: :heating, temperature: 15.0 }),
+    (Home { cooling: 3.0 }, Bend { kind: :cooling, temperature: 22.0 }),
+  )
+
+  // The few days are either on the ramp, or on the level stretch.
+  (few, direction) = (each(1..=9), each(1, -1))
+  var rng = random.new(few)
+  for _ in 0..30 {
+    offsets = List.filled_by(90, index => (1 + rng.below(100)) * if index < few { -1 } else { 1 })
+    weather = offsets.map(tenths => bend.temperature + Temperature.units(tenths * direction))
+    line = choose(home.noisy_days(weather, edit rng), 10).line
+    expect line.bends().filter(labeled => labeled.kind != bend.kind) == []
+  }
+}
+
 test "a few days that turn the other way don't bend a straight season" {
   // The season never levels off, so any bend in it would come from those days alone.
   (few, slope, direction) = (each(1..=9), each(1..=5), each(1, -1))
