@@ -29,13 +29,10 @@ spec fn every_bend_has_days(line: Line, days: [Day], min_days: Int) -> Bool {
   every bend in line.bends() { fewest_on_a_side(bend.temperature, days) >= min_days }
 }
 
-// This reads the ramps, so it also covers a corner that `Line.bends` failed to list. A ramp that
-// starts at the edge of the days makes no corner among them.
+// This reads the ramps, so it also covers a corner that `Line.bends` failed to list.
 spec fn every_corner_has_days(line: Line, days: [Day], min_days: Int) -> Bool {
   every corner: Temperature {
-    if line.starts_ramp_at(corner) and fewest_on_a_side(corner, days) > 0 {
-      fewest_on_a_side(corner, days) >= min_days
-    }
+    if line.has_corner_at(corner) { fewest_on_a_side(corner, days) >= min_days }
   }
 }
 
@@ -84,7 +81,7 @@ fn supported_lines(lines: [Line], days: [Day], min_days: MinDays) -> List<Line> 
 }
 
 fn lines_to_try(days: [Day], min_days: MinDays) -> List<Line> {
-  claim every line in result { line.is_true_to_shape(days) }
+  claim every line in result { line.is_true_to_shape() }
 
   lines = least_squares.closest_lines(days).filter(line => {
     line.shape is :flat or line.shape.parameters * days_per_parameter <= days.size
@@ -143,7 +140,7 @@ fn without_short_ramps(line: Line, days: [Day], min_days: MinDays) -> List<Day> 
 // Returns the line through just the `kept` days, if they earn it a start of heating or of cooling.
 fn one_bend_line(kept: [Day], days: [Day], min_days: MinDays) -> Line? {
   claim if result is some(line) {
-    line.is_true_to_shape(days) and is_supported(line, days, min_days)
+    line.is_true_to_shape() and is_supported(line, days, min_days)
   }
 
   if kept.is_empty() { return none }
@@ -152,7 +149,7 @@ fn one_bend_line(kept: [Day], days: [Day], min_days: MinDays) -> Line? {
 }
 
 proof fn no_corner_is_hidden(line: Line, days: [Day], min_days: Int) {
-  require line.is_true_to_shape(days), every_bend_has_days(line, days, min_days)
+  require line.is_true_to_shape(), every_bend_has_days(line, days, min_days)
   claim every_corner_has_days(line, days, min_days)
 }
 

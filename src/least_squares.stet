@@ -1,14 +1,22 @@
 // Finds the closest line of each shape. Once its bends are placed, a line is an ordinary regression
 // on degrees below and above them, so this tries every tenth of a degree and keeps the best.
 import ./days { Day, mean_kwh, temperature_span }
-import ./line { Line, Ramp, Shape, degrees_above, degrees_below }
-import ./units { Temperature }
+import ./line { Line, Ramp, Shape }
+import ./units { Temperature, as_float }
 
 // What a regression needs to know of the days' degrees beyond `start`: their mean, and the sums of
 // their centered squares and of their centered products with the energy.
 data Sums { start: Temperature, mean: F64, squares: F64, products: F64 }
 
 type Degrees = fn(Temperature, Temperature) -> F64
+
+fn degrees_below(start: Temperature, temperature: Temperature) -> F64 {
+  as_float(max(start - temperature, 0))
+}
+
+fn degrees_above(start: Temperature, temperature: Temperature) -> F64 {
+  as_float(max(temperature - start, 0))
+}
 
 fn sums_at(start: Temperature, days: [Day], kwh: F64, beyond: Degrees) -> Sums {
   degrees = days.map(day => beyond(start, day.temperature))
@@ -32,11 +40,6 @@ type Search { day_count: F64, mean_kwh: F64, below: List<Sums>, above: List<Sums
   claim every at, cold in @below { cold.start == @above[at].start }
 
 fn Search.new(days: [Day]) -> Search {
-  claim every day in days {
-    result.below.size > 0
-      and result.above[0].start <= day.temperature <= result.below[result.below.size - 1].start
-  }
-
   starts = temperature_span(days).steps()
   kwh = mean_kwh(days)
   Search {
@@ -94,15 +97,7 @@ fn keep_better(edit best: Candidate?, offered: Candidate?) {
 }
 
 fn Search.closest(self, shape: Shape) -> Line? {
-  claim if result is some(line) {
-    match line.shape {
-      :sloped => @below.size > 0
-        and (if line.heating is some(ramp) { ramp.start == @below[@below.size - 1].start })
-        and (if line.cooling is some(ramp) { ramp.start == @above[0].start })
-      :changeover => line.heating?.start == line.cooling?.start
-      else => true
-    }
-  }
+  claim if result is some(line) { line.is_true_to_shape() }
 
   var best: Candidate? = none
   match shape {
@@ -124,7 +119,7 @@ fn Search.closest(self, shape: Shape) -> Line? {
 
 // Returns the closest line of each shape that has one, simplest first. There's always a flat one.
 pub fn closest_lines(days: [Day]) -> List<Line> {
-  claim every line in result { line.is_true_to_shape(days) }
+  claim every line in result { line.is_true_to_shape() }
 
   search = Search(days)
   Shape.all.filter_map(shape => search.closest(shape))

@@ -4,7 +4,7 @@ import ./days { Day }
 import ./units { Span, Temperature, as_float }
 
 // `parameters` is how many numbers are fitted, which is what makes a shape more or less simple.
-// A sloped line has one ramp, which starts at the edge of the data and so isn't a bend. In a
+// A sloped line has one ramp, which runs straight on through its start, and so has no bend. In a
 // changeover, both ramps start at the same temperature.
 pub table Shape       | parameters: Int | description: Str {
   flat                | 1               | "flat"
@@ -28,25 +28,18 @@ pub table BendKind | label: Str {
 
 pub data Bend { kind: BendKind, temperature: Temperature }
 
-pub spec fn Line.starts_ramp_at(self, temperature: Temperature) -> Bool {
-  @heating?.start == temperature or @cooling?.start == temperature
+pub spec fn Line.has_corner_at(self, temperature: Temperature) -> Bool {
+  @shape is not :sloped and (@heating?.start == temperature or @cooling?.start == temperature)
 }
 
-// The line bends nowhere among these days that its shape would hide.
-pub spec fn Line.is_true_to_shape(self, days: [Day]) -> Bool {
-  match @shape {
-    :sloped => every day in days {
-      (if @heating is some(ramp) { day.temperature <= ramp.start })
-        and (if @cooling is some(ramp) { day.temperature >= ramp.start })
-    }
-    :changeover => @heating?.start == @cooling?.start
-    else => true
-  }
+// The line has no corner that its shape would hide.
+pub spec fn Line.is_true_to_shape(self) -> Bool {
+  if @shape is :changeover { @heating?.start == @cooling?.start } else { true }
 }
 
 // Returns the bends from the coldest.
 pub fn Line.bends(self) -> List<Bend> {
-  claim every bend in result { @starts_ramp_at(bend.temperature) }
+  claim every bend in result { @has_corner_at(bend.temperature) }
   claim if @shape is not :sloped and @heating is some(ramp) {
     any bend in result { bend.temperature == ramp.start }
   }
@@ -66,21 +59,32 @@ pub fn Line.bends(self) -> List<Bend> {
   bends
 }
 
-pub fn degrees_below(start: Temperature, temperature: Temperature) -> F64 {
-  as_float(max(start - temperature, 0))
-}
-
-pub fn degrees_above(start: Temperature, temperature: Temperature) -> F64 {
-  as_float(max(temperature - start, 0))
-}
-
 // The line as it was fitted, which may run below zero. This is for judging the fit, and isn't
 // shown.
 pub fn Line.fitted_at(self, temperature: Temperature) -> F64 {
+  // A sloped line is straight, even beyond the days that it was fitted to.
+  claim if @shape is :sloped and @heating is some(ramp) and @cooling is none {
+    identical(result, @base + ramp.slope * as_float(ramp.start - temperature))
+  }
+
+  claim if @shape is :sloped and @cooling is some(ramp) and @heating is none {
+    identical(result, @base + ramp.slope * as_float(temperature - ramp.start))
+  }
+
   var kwh = @base
-  if @heating is some(ramp) { kwh += ramp.slope * degrees_below(ramp.start, temperature) }
-  if @cooling is some(ramp) { kwh += ramp.slope * degrees_above(ramp.start, temperature) }
+  if @heating is some(ramp) {
+    kwh += ramp.slope * @degrees_up_ramp(ramp.start - temperature)
+  }
+
+  if @cooling is some(ramp) {
+    kwh += ramp.slope * @degrees_up_ramp(temperature - ramp.start)
+  }
+
   kwh
+}
+
+fn Line.degrees_up_ramp(self, beyond_start: Temperature) -> F64 {
+  as_float(if @shape is :sloped { beyond_start } else { max(beyond_start, 0) })
 }
 
 // The energy that the line stands for. Where it runs below zero, that's 0.
@@ -159,4 +163,10 @@ test "a line is level between its ramps, and rises beyond each" {
   expect line.kwh_at(-5.0) == 50.0
   expect line.kwh_at(each(15.0, 18.0, 22.0)) == 10.0
   expect line.kwh_at(24.5) == 17.5
+}
+
+test "a sloped line runs straight on through its ramp's start" {
+  ramp = Ramp { start: 15.0, slope: 2.0 }
+  expect Line { shape: :sloped, base: 10.0, heating: ramp }.kwh_at(18.0) == 4.0
+  expect Line { shape: :sloped, base: 10.0, cooling: ramp }.kwh_at(12.0) == 4.0
 }
