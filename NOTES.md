@@ -24,6 +24,7 @@ None.
     total and count as the report.
 15. The same used days, in the same order and periods, give the same interval, whatever their dates.
 16. Days that are set aside, and far from the shared weather, never widen the interval.
+17. Days set aside never pull the line that's shown.
 
 ## Other rules that a user would notice
 - A bad row stops the run, and is named by its line. That includes a repeated hour, a time that isn't
@@ -84,10 +85,14 @@ None.
 - Heating and cooling only add energy, so no line has a bend beyond which it falls.
 - A shape other than flat is only tried with 3 days for each number that it fits, so two bends
   need 15.
-- When two bends are refused because too few days lie beyond one, those days are drawn, but the
-  other bend is fitted without them. If that leaves no bend with enough days, the line has none.
-- Otherwise a line is fitted to all of its period's days, including those that the comparison leaves
-  out.
+- When a line is refused because too few days lie where it heats, or where it cools, those days are
+  set aside, and the line is chosen again from the rest.
+- If a bend lacks days but there are none to set aside, as with a winter's few mild days, or fewer
+  than `--min-days` would remain, no more are set aside, and the line has no bend. If both ends lack
+  days, both are set aside or neither is.
+- Days set aside are still used days: drawn, counted on a bend's sides, compared, in the typical
+  error, and possibly odd. A sloped line runs straight on through them.
+- A line is fitted to all of its period's other days, including those that the comparison leaves out.
 - In the margin, a day that's set aside counts like any other if it's in the shared weather, and
   otherwise as if it were skipped. But if a shared temperature has only such unshared days within
   1 °C, the line's miss on them widens the margin, for that temperature's days alone.

@@ -126,15 +126,21 @@ pub fn closest_line(days: [Day], min_days: MinDays) -> Line {
   closest_of(lines_to_try(days, min_days), days)
 }
 
-// Leaves out the days beyond either bend of a two-bend line, if there are too few of them.
-fn without_short_ramps(line: Line, days: [Day], min_days: MinDays) -> List<Day> {
-  [cold, hot] = line.bends() else return days
-  has_heating = days.count(day => day.temperature < cold.temperature) >= min_days
-  has_cooling = days.count(day => day.temperature > hot.temperature) >= min_days
-  days.filter(day => {
-    (has_heating or day.temperature >= cold.temperature)
-      and (has_cooling or day.temperature <= hot.temperature)
-  })
+fn days_within(span: Span, days: [Day]) -> List<Day> {
+  days.filter(day => span.has(day.temperature))
+}
+
+// Cuts off the weather in which the line heats, or cools, if too few days lie there.
+fn without_short_ramps(span: Span, line: Line, days: [Day], min_days: MinDays) -> Span {
+  var rest = span
+  for bend in line.bends() {
+    colder = days.count(day => day.temperature < bend.temperature)
+    warmer = days.count(day => day.temperature > bend.temperature)
+    if bend.kind is :heating | :changeover and colder < min_days { rest.low = bend.temperature }
+    if bend.kind is :cooling | :changeover and warmer < min_days { rest.high = bend.temperature }
+  }
+
+  rest
 }
 
 // Returns the line through just the `kept` days, if they earn it a start of heating or of cooling.
@@ -164,14 +170,17 @@ fn choose(days: [Day], min_days: MinDays) -> Fit {
 
   // The days on a refused ramp would lift a one-bend line's base load, and so move or hide its
   // bend.
-  kept = without_short_ramps(wanted, days, min_days)
-  (chosen, span) = if kept.size == days.size {
-    (simplest_adequate(supported, days), temperature_span(days))
-  } else if one_bend_line(kept, days, min_days) is some(line) {
-    (line, temperature_span(kept))
+  rest = without_short_ramps(temperature_span(days), wanted, days, min_days)
+  span = if days_within(rest, days).size >= min_days { rest } else { temperature_span(days) }
+  kept = days_within(span, days)
+  straight = lines_to_try(kept, min_days).filter(line => line.bends().is_empty())
+  chosen = if kept.size < days.size {
+    one_bend_line(kept, days, min_days) else simplest_adequate(straight, kept)
+  } else if has_days_around_bends(wanted, days, min_days) {
+    simplest_adequate(supported, days)
   } else {
-    straight = supported.filter(line => line.bends().is_empty())
-    (simplest_adequate(straight, days), temperature_span(days))
+    // Any other bend would just be the refused one, moved to where there are enough days.
+    simplest_adequate(straight, days)
   }
 
   Fit {

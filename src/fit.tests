@@ -129,18 +129,16 @@ test "a handful of days only gets a flat line" {
   expect choose(days, 3).line.shape == :flat
 }
 
-test "any days get a line that fits no worse than their mean" (points: List<(i8, u8)>) {
+test "any days get a line that fits those that are kept no worse than their mean" (
+  points: List<(i8, u8)>,
+) {
   var days = Home {}.exact_days([0.0])
   for (tenths, kwh) in points { days += days_of([Temperature.units(tenths)], _ => F64(kwh)) }
 
-  // A start of heating or cooling isn't fitted to the days on a refused ramp.
   fit = choose(days, 3)
-  line = fit.line
-  if line.shape is :heating | :cooling and fit.refused is some(refused) {
-    days = without_short_ramps(refused, days, 3)
-  }
-
-  expect line.squared_error(days) <= days.sum(day => (day.kwh - mean_kwh(days)).powi(2)) + 1e-6
+  kept = days.filter(day => fit.kept.has(day.temperature))
+  expect fit.line.squared_error(kept) <= kept.sum(day => (day.kwh - mean_kwh(kept)).powi(2)) + 1e-6
+  expect kept.size == days.size or (fit.refused is not none and kept.size >= 3)
 }
 
 test "a line is only said to be refused if it does lack days" {
@@ -240,4 +238,22 @@ test "a changeover isn't dropped for a one-bend line's short ramp" {
   expect lines_to_try(days, 10)
     .any(line => line.shape is :heating and not has_days_around_bends(line, days, 10))
   expect choose(days, 10).line.shape == :changeover
+}
+
+test "days are only set aside if enough remain" {
+  days = Home { heating: 2.0 }.exact_days(spread(5.0, 14.0, 5) + spread(15.0, 21.0, 10))
+  expect choose(days, 10).line == Line { shape: :flat, base: 10.0 }
+  expect choose(days, 11).line.shape == :sloped
+  expect choose(days, 11).kept == temperature_span(days)
+}
+
+test "a sloped line goes by the days that are kept, and runs on through the rest" {
+  direction = each(1, -1)
+  weather = spread(-15.0, 0.0, 31) + spread(1.0, 5.0, 5)
+  days = days_of(weather.map(at => at * direction), at => 12.0 + 2.0 * as_float(at).abs())
+  fit = choose(days, 10)
+  expect fit.refused?.shape == :heating_and_cooling and fit.line.shape == :sloped
+  for at in weather {
+    expect is_near(fit.line.kwh_at(at * direction), 12.0 - 2.0 * as_float(at))
+  }
 }

@@ -219,8 +219,8 @@ test "a line has no bend if none is left without the days beyond a refused one" 
 
     Before: 2025-06-16 to 2025-06-30, 15 days at 4.0 to 32.0 °C
       shape: sloped, with no bend
-      0.12 kWh a day more for each °C colder
-      a typical day is 1.1 kWh off the line
+      0.22 kWh a day more for each °C colder
+      a typical day is 1.5 kWh off the line
 
     After: 2025-07-01 to 2025-07-01, 1 day at 15.0 °C
       shape: flat
