@@ -1134,3 +1134,82 @@ test "a winter's few mild days aren't set aside" with scenarios {
     """
   with_tool(() => expect_report(rows, "--change 2025-07-01", printed))
 }
+
+// A home that saves 10%, with some `extreme` days in the middle of Before.
+fn rows_around(extreme: [(Int, F64)]) -> Text {
+  (usual, thrifty) = (steady_days(9, 28), steady_days(9, 28, 0.9))
+  day_rows(usual + extreme + usual, thrifty + thrifty)
+}
+
+test "a cold snap leaves both bends, and the saving" with scenarios {
+  rows = rows_around([(0, 7.9), (-3, 14.2), (-5, 18.4), (-2, 12.1)])
+  printed = """
+    In the same weather, the home used 1.9 kWh a day less (10.0%)
+      both periods saw: 9.0 to 28.0 °C
+      days in that weather: 40 before and 40 after
+      as metered: from 45.8 to 17.0, which is 28.9 kWh a day less (63.0%)
+      same weather: from 18.8 to 17.0, which is 1.9 kWh a day less (10.0%)
+      saving, with about 95% confidence: 1.9 to 1.9 kWh a day
+      since the change: 75 kWh less, over 40 days
+
+    Before: 2025-05-18 to 2025-06-30, 44 days at -5.0 to 28.0 °C
+      shape: two bends, for heating and cooling
+      heating starts below 14.0 °C
+      cooling starts above 21.0 °C
+      base load: 12.0 kWh a day
+      2.40 kWh a day more for each °C colder
+      3.60 kWh a day more for each °C warmer
+      a typical day is 83.8 kWh off the line
+
+    After: 2025-07-01 to 2025-08-09, 40 days at 9.0 to 28.0 °C
+      shape: two bends, for heating and cooling
+      heating starts below 14.0 °C
+      cooling starts above 21.0 °C
+      base load: 10.8 kWh a day
+      2.16 kWh a day more for each °C colder
+      3.24 kWh a day more for each °C warmer
+      a typical day is 0.0 kWh off the line
+
+    No day was excluded: none has more than 2 hours missing.
+    Before: a line that bends at 3.5 °C and 21.8 °C was refused, as it needs 10 days on each side and between.
+    Before: kept 4 odd days, far from the line: 2025-06-07..2025-06-10.
+
+    """
+  with_tool(() => expect_report(rows, "--change 2025-07-01", printed))
+}
+
+test "one faulty cold day leaves both bends, and the saving" with scenarios {
+  printed = """
+    In the same weather, the home used 1.9 kWh a day less (10.0%)
+      both periods saw: 9.0 to 28.0 °C
+      days in that weather: 40 before and 40 after
+      as metered: from 25.4 to 17.0, which is 8.4 kWh a day less (33.3%)
+      same weather: from 18.8 to 17.0, which is 1.9 kWh a day less (10.0%)
+      saving, with about 95% confidence: 1.9 to 1.9 kWh a day
+      since the change: 75 kWh less, over 40 days
+
+    Before: 2025-05-21 to 2025-06-30, 41 days at 7.0 to 28.0 °C
+      shape: two bends, for heating and cooling
+      heating starts below 14.0 °C
+      cooling starts above 21.0 °C
+      base load: 12.0 kWh a day
+      2.40 kWh a day more for each °C colder
+      3.60 kWh a day more for each °C warmer
+      a typical day is 40.5 kWh off the line
+
+    After: 2025-07-01 to 2025-08-09, 40 days at 9.0 to 28.0 °C
+      shape: two bends, for heating and cooling
+      heating starts below 14.0 °C
+      cooling starts above 21.0 °C
+      base load: 10.8 kWh a day
+      2.16 kWh a day more for each °C colder
+      3.24 kWh a day more for each °C warmer
+      a typical day is 0.0 kWh off the line
+
+    No day was excluded: none has more than 2 hours missing.
+    Before: a line that bends at 9.1 °C and 21.5 °C was refused, as it needs 10 days on each side and between.
+    Before: kept 1 odd day, far from the line: 2025-06-10.
+
+    """
+  with_tool(() => expect_report(rows_around([(7, 12.0)]), "--change 2025-07-01", printed))
+}
