@@ -81,6 +81,26 @@ test "the labeled bends are the home's own, for exactly the ramps that have enou
   expect choose(home.exact_days(weather), 10).line.bends() == bends
 }
 
+type Few = Int where 0 <= it <= 4
+
+test "a few wild days at either end leave the line that the other days would get" (
+  cold: Few,
+  hot: Few,
+  cold_excess: Slope,
+  hot_excess: Slope,
+) {
+  home = Home { heating: each(0.0, 2.0), cooling: each(0.0, 3.0) }
+  usual = home.exact_days(spread(5.0, 30.0, 101))
+
+  // Each end is wild enough to get a line refused. One may hide the other, until it's set aside.
+  snap = days_of(spread(-5.0, -2.0, 4), at => 5.0.powi(2 + cold_excess) * as_float(3.0 - at))
+  wave = days_of(spread(37.0, 40.0, 4), at => 5.0.powi(2 + hot_excess) * as_float(at - 32.0))
+  fit = choose(usual + snap[..cold] + wave[..hot], 10)
+  expect (fit.refused is none) == (cold + hot == 0)
+  expect fit.line.bends() == choose(usual, 10).line.bends()
+  expect is_near(fit.line.squared_error(usual), 0.0)
+}
+
 test "a home that only heats, or only cools, is never labeled as doing the other" {
   (home, bend) = each(
     (Home { heating: 3.0 }, Bend { kind: :heating, temperature: 15.0 }),
