@@ -79,14 +79,15 @@ None.
   estimate before averaging, in the total, in finding odd days, in the table and in the chart. There
   the axis starts at 0, and the line runs along it, with no mark or label where they meet. The fitting,
   the choice of shape, the typical error and the margin's width go by the line as it was fitted.
-- A typical error of up to 0.5% of the period's mean daily energy, plus 0.001 kWh, is too small to
+- A typical error of up to 0.5% of the fitted days' mean energy, plus 0.001 kWh, is too small to
   count. A line earns no slope or bend by fitting more closely than that.
 - Of two adequate lines that are equally simple, the closer is taken.
 - Heating and cooling only add energy, so no line has a bend beyond which it falls.
 - A shape other than flat is only tried with 3 days for each number that it fits, so two bends
-  need 15.
+  need 15. Days set aside don't count toward those.
 - When a line is refused because too few days lie where it heats, or where it cools, those days are
-  set aside, and the line is chosen again from the rest.
+  set aside, and the line is chosen again from the rest, in any shape. That repeats if the new line is
+  refused too, but the note names only the first.
 - If a bend lacks days but there are none to set aside, as with a winter's few mild days, or fewer
   than `--min-days` would remain, no more are set aside, and the line has no bend. If both ends lack
   days, both are set aside or neither is.

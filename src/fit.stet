@@ -80,11 +80,12 @@ fn supported_lines(lines: [Line], days: [Day], min_days: MinDays) -> List<Line> 
   })
 }
 
-fn lines_to_try(days: [Day], min_days: MinDays) -> List<Line> {
+// The lines are fitted to the `kept` days, but all of the `days` count on a bend's sides.
+fn lines_to_try(kept: [Day], days: [Day], min_days: MinDays) -> List<Line> {
   claim every line in result { line.is_true_to_shape() }
 
-  lines = least_squares.closest_lines(days).filter(line => {
-    line.shape is :flat or line.shape.parameters * days_per_parameter <= days.size
+  lines = least_squares.closest_lines(kept).filter(line => {
+    line.shape is :flat or line.shape.parameters * days_per_parameter <= kept.size
   })
 
   // A changeover stands in for two bends that are too close together. If one of those is too near
@@ -123,7 +124,7 @@ fn closest_of(lines: [Line], days: [Day]) -> Line {
 
 // Returns what `Fit.closest` would be, for a period with just these days.
 pub fn closest_line(days: [Day], min_days: MinDays) -> Line {
-  closest_of(lines_to_try(days, min_days), days)
+  closest_of(lines_to_try(days, days, min_days), days)
 }
 
 fn days_within(span: Span, days: [Day]) -> List<Day> {
@@ -143,20 +144,34 @@ fn without_short_ramps(span: Span, line: Line, days: [Day], min_days: MinDays) -
   rest
 }
 
-// Returns the line through just the `kept` days, if they earn it a start of heating or of cooling.
-fn one_bend_line(kept: [Day], days: [Day], min_days: MinDays) -> Line? {
-  claim if result is some(line) {
-    line.is_true_to_shape() and is_supported(line, days, min_days)
-  }
-
-  if kept.is_empty() { return none }
-  line = simplest_adequate(supported_lines(lines_to_try(kept, min_days), days, min_days), kept)
-  if line.shape is :heating | :cooling { line } else { none }
-}
-
 proof fn no_corner_is_hidden(line: Line, days: [Day], min_days: Int) {
   require line.is_true_to_shape(), every_bend_has_days(line, days, min_days)
   claim every_corner_has_days(line, days, min_days)
+}
+
+// Chooses a line for the days in `span`. The others have been set aside.
+fn choose_within(span: Span, days: [Day], min_days: MinDays) -> Fit {
+  claim result.line.is_true_to_shape()
+  claim every_bend_has_days(result.line, days, min_days)
+  claim bends_are_apart(result.line, days, min_days)
+
+  kept = days_within(span, days)
+  lines = lines_to_try(kept, days, min_days)
+  supported = supported_lines(lines, days, min_days)
+  wanted = simplest_adequate(lines, kept)
+  refused = if supported.has(wanted) { none } else { some(wanted) }
+  closest = closest_of(lines, kept)
+
+  // The days on a refused ramp would pull any other line, and so move or hide its bends.
+  rest = without_short_ramps(span, wanted, days, min_days)
+  if min_days <= days_within(rest, days).size < kept.size {
+    return Fit { ..choose_within(rest, days, min_days), refused, closest }
+  }
+
+  // If a bend still lacks days, any other would just be that one, moved to where there are enough.
+  may_bend = has_days_around_bends(wanted, days, min_days)
+  allowed = supported.filter(line => may_bend or line.bends().is_empty())
+  Fit { line: simplest_adequate(allowed, kept), kept: span, refused, closest }
 }
 
 fn choose(days: [Day], min_days: MinDays) -> Fit {
@@ -164,31 +179,7 @@ fn choose(days: [Day], min_days: MinDays) -> Fit {
     no_corner_is_hidden(result.line, days, min_days)
   }
 
-  lines = lines_to_try(days, min_days)
-  supported = supported_lines(lines, days, min_days)
-  wanted = simplest_adequate(lines, days)
-
-  // The days on a refused ramp would lift a one-bend line's base load, and so move or hide its
-  // bend.
-  rest = without_short_ramps(temperature_span(days), wanted, days, min_days)
-  span = if days_within(rest, days).size >= min_days { rest } else { temperature_span(days) }
-  kept = days_within(span, days)
-  straight = lines_to_try(kept, min_days).filter(line => line.bends().is_empty())
-  chosen = if kept.size < days.size {
-    one_bend_line(kept, days, min_days) else simplest_adequate(straight, kept)
-  } else if has_days_around_bends(wanted, days, min_days) {
-    simplest_adequate(supported, days)
-  } else {
-    // Any other bend would just be the refused one, moved to where there are enough days.
-    simplest_adequate(straight, days)
-  }
-
-  Fit {
-    line: chosen,
-    kept: span,
-    refused: if supported.has(wanted) { none } else { wanted },
-    closest: closest_of(lines, days),
-  }
+  choose_within(temperature_span(days), days, min_days)
 }
 
 // One period, and the line through its days.

@@ -244,7 +244,7 @@ test "a shape is tried from 3 days for each number that it fits" {
   )
   count = each(needed - 1, needed)
   days = Home { heating: 2.0, cooling: 3.0 }.exact_days(spread(8.0, 29.0, count))
-  expect lines_to_try(days, 3).any(line => line.shape == shape) == (count == needed)
+  expect lines_to_try(days, days, 3).any(line => line.shape == shape) == (count == needed)
 }
 
 test "a slope that's too slight to be chosen is still kept for the margin" {
@@ -255,7 +255,7 @@ test "a slope that's too slight to be chosen is still kept for the margin" {
 
 test "a changeover isn't dropped for a one-bend line's short ramp" {
   days = days_of(spread(6.0, 30.0, 25), temperature => 10.0 + (as_float(temperature) - 18.0).abs())
-  expect lines_to_try(days, 10)
+  expect lines_to_try(days, days, 10)
     .any(line => line.shape is :heating and not has_days_around_bends(line, days, 10))
   expect choose(days, 10).line.shape == :changeover
 }
@@ -276,4 +276,21 @@ test "a sloped line goes by the days that are kept, and runs on through the rest
   for at in weather {
     expect is_near(fit.line.kwh_at(at * direction), 12.0 - 2.0 * as_float(at))
   }
+}
+
+test "days are set aside until a line isn't refused, and only the first refusal is kept" {
+  usual = Home { heating: 2.0, cooling: 3.0 }.exact_days(spread(5.0, 21.0, 33) + [26.0, 28.0, 30.0])
+  fit = choose(usual + days_of([-5.0], _ => 9000.0), 10)
+  expect fit.refused?.shape == :heating
+  expect fit.line.bends() == [Bend { kind: :heating, temperature: 15.0 }]
+  expect -5.0 < fit.kept.low and fit.kept.high == 22.0
+}
+
+test "days set aside still count on a bend's side" {
+  usual = Home { heating: 2.0 }.exact_days(spread(9.0, 30.0, 22))
+  (wild, bends) = each((3, 0), (4, 1))
+  snap = days_of(spread(-5.0, -2.0, wild), at => 100.0 * as_float(3.0 - at))
+
+  // Six of the usual days heat.
+  expect choose(usual + snap, 10).line.bends().size == bends
 }
