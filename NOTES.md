@@ -94,9 +94,9 @@ None.
 - Days set aside are still used days: drawn, counted on a bend's sides, compared, in the typical
   error, and possibly odd. A sloped line runs straight on through them.
 - A line is fitted to all of its period's other days, including those that the comparison leaves out.
-- In the margin, a day that's set aside counts like any other if it's in the shared weather, and
-  otherwise as if it were skipped. But if a shared temperature has only such unshared days within
-  1 °C, the line's miss on them widens the margin, for that temperature's days alone.
+- In the margin, a day that's set aside counts like any other if it's in the shared weather, or within
+  1 °C of a shared temperature that its period only saw thanks to unshared days set aside. Otherwise
+  it's as if it were skipped.
 - If that leaves fewer than three days on one side of a bend, the margin there takes the scatter of
   all the days that it counts.
 - For errors that last several days, a used day's neighbor is its period's next used day, whatever

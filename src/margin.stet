@@ -1,16 +1,41 @@
 // How far off a line's mean energy may be, over some weather. The margin aims at 95% confidence.
-import ./days { Day }
-import ./fit { MinDays, Signature }
+import ./days { Day, Period }
+import ./fit { Fit, MinDays, Signature }
 import ./line { Bend, Line }
+import ./overlap { has_seen }
 import ./units { Temperature, as_float }
 
 // Returns the days that the margin goes by. The line misses a day that was set aside, but that only
-// matters if the day is compared.
-fn counted_days(signature: Signature, weather: [Temperature]) -> List<Day> {
-  shared = Set.of(weather)
-  signature.period.days.filter(day => {
-    signature.fit.kept.has(day.temperature) or shared.has(day.temperature)
+// matters if the day stands for some of the shared weather.
+fn counted_days(signature: Signature, weather: [Temperature], reach: Temperature) -> List<Day> {
+  (days, kept, shared) = (signature.period.days, signature.fit.kept, Set.of(weather))
+  core = days.filter(day => kept.has(day.temperature) or shared.has(day.temperature))
+
+  // The period may only have seen a temperature by way of a day that's just beyond it.
+  days.filter(day => {
+    kept.has(day.temperature) or shared.has(day.temperature) or shared.any(temperature => {
+      is_within_reach(day, temperature, reach) and not has_seen(core, temperature, reach)
+    })
   })
+}
+
+fn is_within_reach(day: Day, temperature: Temperature, reach: Temperature) -> Bool {
+  temperature - reach <= day.temperature <= temperature + reach
+}
+
+// Returns the same line, in a period that has only the counted days.
+fn counted_part(
+  signature: Signature,
+  weather: [Temperature],
+  reach: Temperature,
+  min_days: MinDays,
+) -> Signature {
+  days = counted_days(signature, weather, reach)
+  if days.size == signature.period.days.size { return signature }
+  Signature {
+    period: Period { ..signature.period, days },
+    fit: Fit { ..signature.fit, closest: fit.closest_line(days, min_days) },
+  }
 }
 
 // Bends divide a line into straight stretches, which are numbered from the coldest.
@@ -77,7 +102,7 @@ fn student_t(freedom: F64) -> F64 {
 
 // The margin that comes from the days' scatter around the line.
 fn scatter(signature: Signature, weather: [Temperature]) -> F64 {
-  (line, days) = (signature.fit.line, counted_days(signature, weather))
+  (line, days) = (signature.fit.line, signature.period.days)
   repetition = days_per_independent_day(line, days)
   freedom = max(F64(days.size) / repetition - F64(line.shape.parameters), 1.0)
   student_t(freedom) * (repetition * variance_if_independent(line, days, weather)).sqrt()
@@ -90,39 +115,34 @@ fn fitted_mean(line: Line, weather: [Temperature]) -> F64 {
 
 // A bend that was refused, or too slight to earn its place, may be real. This is how much it would
 // move the mean.
-fn shape_doubt(signature: Signature, weather: [Temperature], min_days: MinDays) -> F64 {
-  days = counted_days(signature, weather)
-  closest = if days.size == signature.period.days.size {
-    signature.fit.closest
-  } else {
-    fit.closest_line(days, min_days)
-  }
-
-  fitted_mean(closest, weather) - fitted_mean(signature.fit.line, weather)
-}
-
-fn days_near(temperature: Temperature, days: [Day], reach: Temperature) -> List<Day> {
-  days.filter(day => temperature - reach <= day.temperature <= temperature + reach)
+fn shape_doubt(signature: Signature, weather: [Temperature]) -> F64 {
+  fitted_mean(signature.fit.closest, weather) - fitted_mean(signature.fit.line, weather)
 }
 
 // A home may curve in a way that no shape follows, and days outside the weather pull the line too.
 // This is how much the mean would move if each temperature went by the days within `reach` of it.
 fn misfit(signature: Signature, weather: [Temperature], reach: Temperature) -> F64 {
-  (line, days) = (signature.fit.line, counted_days(signature, weather))
+  (line, days) = (signature.fit.line, signature.period.days)
   var total = 0.0
   for temperature, alike in weather.group_by(temperature => temperature) {
-    var nearby = days_near(temperature, days, reach)
-
-    // The period may only have seen this temperature by a day that's set aside just beyond it.
-    if nearby.is_empty() {
-      nearby = days_near(temperature, signature.period.days, reach)
-    }
-
+    nearby = days.filter(day => is_within_reach(day, temperature, reach))
     if nearby.is_empty() { panic("the period saw all of the weather") }
     total += F64(alike.size) * nearby.sum(day => line.residual(day)) / F64(nearby.size)
   }
 
   total / F64(weather.size)
+}
+
+fn of_difference(
+  before: Signature,
+  after: Signature,
+  weather: [Temperature],
+  reach: Temperature,
+) -> F64 {
+  // A missed bend shows in both of these, so adding them would count it twice.
+  by_shape = shape_doubt(before, weather) - shape_doubt(after, weather)
+  by_days = misfit(before, weather, reach) - misfit(after, weather, reach)
+  scatter(before, weather).hypot(scatter(after, weather)) + max(by_shape.abs(), by_days.abs())
 }
 
 // Returns the margin on the difference between the two lines' means.
@@ -133,8 +153,7 @@ pub fn of_saving(
   reach: Temperature,
   min_days: MinDays,
 ) -> F64 {
-  // A missed bend shows in both of these, so adding them would count it twice.
-  by_shape = shape_doubt(before, weather, min_days) - shape_doubt(after, weather, min_days)
-  by_days = misfit(before, weather, reach) - misfit(after, weather, reach)
-  scatter(before, weather).hypot(scatter(after, weather)) + max(by_shape.abs(), by_days.abs())
+  earlier = counted_part(before, weather, reach, min_days)
+  later = counted_part(after, weather, reach, min_days)
+  of_difference(earlier, later, weather, reach)
 }

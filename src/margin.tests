@@ -140,21 +140,23 @@ test "of the days set aside, only those in the shared weather count" {
     == margin_of(signature_without([30.0]), weather)
 }
 
-test "a day set aside just beyond the shared weather doesn't count, if others are as near" {
+test "a day set aside just beyond the shared weather doesn't count, if others saw that weather" {
   expect margin_of(signature_without([5.1]), [5.0, 5.0, 5.0]) == 0.0
 }
 
-test "weather that only a day set aside is near gets that day's miss, and no other weather does" {
-  expect is_near(margin_of(signature_without([30.0, 40.0]), [5.0, 5.0, 5.0, 29.0]), 20.0 / 4.0)
+test "a day set aside counts if it's within reach of shared weather that no other day saw" {
+  weather: List<Temperature> = [5.0, 5.0, 5.0, 29.0]
+  var whole = signature_without([30.0])
+  whole.fit.kept.high = 30.0
+  expect margin_of(signature_without([30.0, 30.1]), weather) == margin_of(whole, weather)
 }
 
 test "a stretch that's left with too few days takes the whole period's scatter" {
-  // Of the three cold days, two are set aside. The ten warm ones are 1 kWh off the line.
-  var days = Home { heating: 2.0 }.exact_days(List.filled(10, 20.0) + [5.0, -9.0, -9.0])
+  // Just one cold day is counted. The ten warm ones are 1 kWh off the line.
+  var days = Home { heating: 2.0 }.exact_days(List.filled(10, 20.0) + [5.0])
   for at in 0..10 { days[at].kwh += (-1.0).powi(at) }
 
   var signature = signature_of(days)
-  signature.fit.kept = Span { low: 5.0, high: 20.0 }
   signature.fit.line = Line {
     shape: :heating,
     base: 10.0,

@@ -259,3 +259,25 @@ test "a few extreme days that the other period never saw count as if they'd been
     expect comparison_of(other, whole) == comparison_of(other, usual)
   }
 }
+
+test "milder weather saves nothing where it was only seen by a day that's set aside" {
+  // After's coldest day is just colder than any of Before's, so it isn't compared itself.
+  (cold, coldest) = each(
+    (spread(14.3, 14.9, 12) + [11.1], Temperature.units(108)),
+    (spread(14.1, 14.8, 12), Temperature.units(138)),
+  )
+  home = Home { heating: 3.0, cooling: 3.0 }
+  mild = spread(15.0, 28.0, 66)
+  after = home.exact_days(mild + [coldest])
+  expect not signature_of(after).fit.kept.has(coldest)
+  expect estimate_of(home.exact_days(cold + mild), after)?.is_clear() == false
+}
+
+test "a bend that owes most of its days to those set aside still gets an interval" {
+  weather = spread(15.0, 22.0, 30) + [10.0, 12.0]
+  snap = homes.days_of(spread(-9.0, -1.0, 9), at => 100.0 * as_float(3.0 - at))
+  before = Home { heating: 2.0 }.exact_days(weather) + snap
+  after = Home { base: 8.0, heating: 2.0 }.exact_days(weather + List.filled(8, 12.0))
+  estimate = estimate_of(before, after) else panic("the periods overlap")
+  expect is_near(estimate.saving(), 2.0) and is_near(estimate.margin, 0.0)
+}
