@@ -50,6 +50,21 @@ pub spec fn is_supported(line: Line, days: [Day], min_days: Int) -> Bool {
     and bends_are_apart(line, days, min_days)
 }
 
+spec fn is_fitted_to(line: Line, days: [Day]) -> Bool {
+  any fitted in least_squares.closest_lines(days) { identical(fitted, line) }
+}
+
+// The line was fitted to the kept days alone, so no other day pulls it.
+pub spec fn Fit.rests_on_kept_days(self, days: [Day]) -> Bool {
+  is_fitted_to(@line, days_within(@kept, days))
+}
+
+// A day is only set aside if a line was refused, and enough days remain.
+pub spec fn Fit.keeps_enough(self, days: [Day], min_days: Int) -> Bool {
+  (every day in days { @kept.has(day.temperature) })
+    or (@refused is not none and days.count(day => @kept.has(day.temperature)) >= min_days)
+}
+
 // A day that's exactly at the bend is on neither side.
 fn has_days_on_both_sides(bend: Temperature, days: [Day], min_days: MinDays) -> Bool {
   days.count(day => day.temperature < bend) >= min_days
@@ -72,6 +87,10 @@ fn has_days_between_bends(line: Line, days: [Day], min_days: MinDays) -> Bool {
 // A bend is first placed where it fits best, and only then asked for its days. Searching just where
 // there are enough would let a few hot days put a bend at the nearest allowed temperature.
 fn supported_lines(lines: [Line], days: [Day], min_days: MinDays) -> List<Line> {
+  claim every line in result {
+    any given in lines { identical(given, line) }
+  }
+
   claim every line in result { every_bend_has_days(line, days, min_days) }
   claim every line in result { bends_are_apart(line, days, min_days) }
 
@@ -83,6 +102,7 @@ fn supported_lines(lines: [Line], days: [Day], min_days: MinDays) -> List<Line> 
 // The lines are fitted to the `kept` days, but all of the `days` count on a bend's sides.
 fn lines_to_try(kept: [Day], days: [Day], min_days: MinDays) -> List<Line> {
   claim every line in result { line.is_true_to_shape() }
+  claim every line in result { is_fitted_to(line, kept) }
 
   lines = least_squares.closest_lines(kept).filter(line => {
     line.shape is :flat or line.shape.parameters * days_per_parameter <= kept.size
@@ -133,6 +153,8 @@ fn days_within(span: Span, days: [Day]) -> List<Day> {
 
 // Cuts off the weather in which the line heats, or cools, if too few days lie there.
 fn without_short_ramps(span: Span, line: Line, days: [Day], min_days: MinDays) -> Span {
+  claim if every_bend_has_days(line, days, min_days) { result == span }
+
   var rest = span
   for bend in line.bends() {
     colder = days.count(day => day.temperature < bend.temperature)
@@ -154,12 +176,17 @@ fn choose_within(span: Span, days: [Day], min_days: MinDays) -> Fit {
   claim result.line.is_true_to_shape()
   claim every_bend_has_days(result.line, days, min_days)
   claim bends_are_apart(result.line, days, min_days)
+  claim result.rests_on_kept_days(days)
+  claim result.kept == span
+    or (result.refused is not none
+      and days.count(day => result.kept.has(day.temperature)) >= min_days)
 
   kept = days_within(span, days)
   lines = lines_to_try(kept, days, min_days)
-  supported = supported_lines(lines, days, min_days)
   wanted = simplest_adequate(lines, kept)
-  refused = if supported.has(wanted) { none } else { some(wanted) }
+  has_sides = has_days_around_bends(wanted, days, min_days)
+  has_days = has_sides and has_days_between_bends(wanted, days, min_days)
+  refused = if has_days { none } else { some(wanted) }
   closest = closest_of(lines, kept)
 
   // The days on a refused ramp would pull any other line, and so move or hide its bends.
@@ -169,9 +196,11 @@ fn choose_within(span: Span, days: [Day], min_days: MinDays) -> Fit {
   }
 
   // If a bend still lacks days, any other would just be that one, moved to where there are enough.
-  may_bend = has_days_around_bends(wanted, days, min_days)
-  allowed = supported.filter(line => may_bend or line.bends().is_empty())
-  Fit { line: simplest_adequate(allowed, kept), kept: span, refused, closest }
+  allowed = lines.filter(line => has_sides or line.bends().is_empty())
+  supported = supported_lines(allowed, days, min_days)
+  prove every line in allowed { line.is_true_to_shape() and is_fitted_to(line, kept) }
+  prove every line in supported { line.is_true_to_shape() and is_fitted_to(line, kept) }
+  Fit { line: simplest_adequate(supported, kept), kept: span, refused, closest }
 }
 
 fn choose(days: [Day], min_days: MinDays) -> Fit {
@@ -188,6 +217,8 @@ pub data Signature { period: Period, fit: Fit }
 pub fn Signature.new(period: Period, min_days: MinDays) -> Signature {
   claim identical(result.period, period)
   claim is_supported(result.fit.line, period.days, min_days)
+  claim result.fit.rests_on_kept_days(period.days)
+  claim result.fit.keeps_enough(period.days, min_days)
 
   Signature { period, fit: choose(period.days, min_days) }
 }

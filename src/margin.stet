@@ -30,6 +30,24 @@ fn counted_part(
   reach: Temperature,
   min_days: MinDays,
 ) -> Signature {
+  claim identical(result.fit.line, signature.fit.line)
+
+  // Every day that's fitted or compared counts.
+  claim every day in signature.period.days {
+    if signature.fit.kept.has(day.temperature) or weather.has(day.temperature) {
+      any counted in result.period.days { identical(counted, day) }
+    }
+  }
+
+  // None does that's set aside and far from the shared weather.
+  claim every day in result.period.days {
+    signature.fit.kept.has(day.temperature)
+      or weather.has(day.temperature)
+      or any temperature in weather {
+        (day.temperature.units - temperature.units).abs() <= reach.units
+      }
+  }
+
   days = counted_days(signature, weather, reach)
   if days.size == signature.period.days.size { return signature }
   Signature {

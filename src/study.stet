@@ -47,6 +47,12 @@ pub type Study {
   claim is_supported(@before.fit.line, @before.period.days, @rules.min_days)
   claim is_supported(@after.fit.line, @after.period.days, @rules.min_days)
 
+  // No day that's set aside pulls a line, and none is set aside without a refusal.
+  claim @before.fit.rests_on_kept_days(@before.period.days)
+  claim @after.fit.rests_on_kept_days(@after.period.days)
+  claim @before.fit.keeps_enough(@before.period.days, @rules.min_days)
+  claim @after.fit.keeps_enough(@after.period.days, @rules.min_days)
+
   // Nothing is compared at a temperature that either period didn't see.
   claim every temperature in @comparison.weather {
     saw(@before.period.days, temperature, one_celsius_degree(@scale))
