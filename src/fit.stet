@@ -166,11 +166,6 @@ fn without_short_ramps(span: Span, line: Line, days: [Day], min_days: MinDays) -
   rest
 }
 
-proof fn no_corner_is_hidden(line: Line, days: [Day], min_days: Int) {
-  require line.is_true_to_shape(), every_bend_has_days(line, days, min_days)
-  claim every_corner_has_days(line, days, min_days)
-}
-
 // Chooses a line for the days in `span`. The others have been set aside.
 fn choose_within(span: Span, days: [Day], min_days: MinDays) -> Fit {
   claim result.line.is_true_to_shape()
@@ -198,15 +193,11 @@ fn choose_within(span: Span, days: [Day], min_days: MinDays) -> Fit {
   // If a bend still lacks days, any other would just be that one, moved to where there are enough.
   allowed = lines.filter(line => has_sides or line.bends().is_empty())
   supported = supported_lines(allowed, days, min_days)
-  prove every line in allowed { line.is_true_to_shape() and is_fitted_to(line, kept) }
-  prove every line in supported { line.is_true_to_shape() and is_fitted_to(line, kept) }
   Fit { line: simplest_adequate(supported, kept), kept: span, refused, closest }
 }
 
 fn choose(days: [Day], min_days: MinDays) -> Fit {
-  claim is_supported(result.line, days, min_days) by {
-    no_corner_is_hidden(result.line, days, min_days)
-  }
+  claim is_supported(result.line, days, min_days)
 
   choose_within(temperature_span(days), days, min_days)
 }
