@@ -281,3 +281,36 @@ test "a bend that owes most of its days to those set aside still gets an interva
   estimate = estimate_of(before, after) else panic("the periods overlap")
   expect is_near(estimate.saving(), 2.0) and is_near(estimate.margin, 0.0)
 }
+
+type FarCold = Int where -200 <= it <= 130
+
+test "milder weather saves nothing, however far away the day that's set aside is" (
+  tenths: FarCold,
+  slope: Few,
+) {
+  // That day makes Before's cool days shared, though After's line has no day among them.
+  home = Home { heating: F64(slope), cooling: 3.0 }
+  mild = spread(15.0, 28.0, 66)
+  before = home.exact_days(spread(14.1, 14.7, 12) + mild)
+  after = home.exact_days(mild + [Temperature.units(tenths)])
+  expect estimate_of(before, after)?.is_clear() == false
+  expect estimate_of(after, before)?.is_clear() == false
+}
+
+test "a far day that's set aside doesn't widen a saving that the other days show" {
+  mild = spread(15.0, 28.0, 66)
+  before = Home { heating: 3.0 }.exact_days(spread(14.1, 14.7, 12) + mild)
+  after = Home { base: 9.0, heating: 3.0 }.exact_days(mild + [5.0])
+  estimate = estimate_of(before, after) else panic("the periods overlap")
+  expect estimate.is_clear() and is_near(estimate.margin, 0.0)
+}
+
+test "no change is clear if the periods only meet thanks to far days that are set aside" {
+  home = Home { heating: 3.0, cooling: 3.0 }
+  before = home.exact_days(spread(17.6, 18.0, 20) + [35.0])
+  after = Home { ..home, base: 9.0 }.exact_days(spread(18.1, 18.5, 20) + [0.0])
+  var earlier = signature_of(before[..20]), later = signature_of(after[..20])
+  earlier.period.days = before
+  later.period.days = after
+  expect compare(earlier, later, 1.0, 10).estimate?.is_clear() == false
+}
