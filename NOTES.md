@@ -1,7 +1,11 @@
 # Notes
 
 ## Open questions about the spec
-None.
+- **May a change be announced if it rests on weather that only a far day, set aside, made shared?** It
+  isn't. Say that After's days start at 15 °C, but for one at 5 °C that's set aside. Before's days at
+  14 to 15 °C are then compared, though After's line is only a guess there, and an unchanged home would
+  show a saving. That's against rule 6, which the ticket behind rule 16 doesn't lift. So if a change
+  isn't clear without such temperatures, the interval is widened just to zero. Otherwise it's untouched.
 
 ## Rules that must always hold
 1. A day with too many missing hours is never used, and every day that's left out is counted.
@@ -23,7 +27,8 @@ None.
 14. The total's count is exactly the number of days that went into it, and the chart gives the same
     total and count as the report.
 15. The same used days, in the same order and periods, give the same interval, whatever their dates.
-16. Days that are set aside, and far from the shared weather, never widen the interval.
+16. Days that are set aside, and far from the shared weather, never widen the interval, except to
+    keep rule 6, as the open question says.
 17. Days set aside never pull the line that's shown.
 
 ## Other rules that a user would notice

@@ -1,5 +1,5 @@
 // How far off a line's mean energy may be, over some weather. The margin aims at 95% confidence.
-import ./days { Day, Period }
+import ./days { Day, Period, temperature_span }
 import ./fit { Fit, MinDays, Signature }
 import ./line { Bend, Line }
 import ./overlap { has_seen }
@@ -163,6 +163,13 @@ fn of_difference(
   scatter(before, weather).hypot(scatter(after, weather)) + max(by_shape.abs(), by_days.abs())
 }
 
+// A difference that would print as 0.0 isn't a finding, however small its margin is.
+pub fn is_clear(difference: F64, margin: F64) -> Bool { difference.abs() > max(margin, 0.05) }
+
+fn saving_over(weather: [Temperature], before: Signature, after: Signature) -> F64 {
+  before.fit.line.mean_kwh(weather) - after.fit.line.mean_kwh(weather)
+}
+
 // Returns the margin on the difference between the two lines' means.
 pub fn of_saving(
   before: Signature,
@@ -173,5 +180,14 @@ pub fn of_saving(
 ) -> F64 {
   earlier = counted_part(before, weather, reach, min_days)
   later = counted_part(after, weather, reach, min_days)
-  of_difference(earlier, later, weather, reach)
+  margin = of_difference(earlier, later, weather, reach)
+  saving = saving_over(weather, before, after)
+  if not is_clear(saving, margin) { return margin }
+
+  // A far day that's set aside can stretch the weather beyond a period's counted days, where its
+  // line is only a guess. If the change rests on that guess, the interval has to reach zero.
+  spans = [temperature_span(earlier.period.days), temperature_span(later.period.days)]
+  known = weather.filter(temperature => spans.all(span => span.has(temperature)))
+  is_shown = not known.is_empty() and is_clear(saving_over(known, before, after), margin)
+  if is_shown { margin } else { saving.abs() }
 }

@@ -11,11 +11,10 @@ pub data Estimate { before: F64, after: F64, margin: F64 }
 
 pub fn Estimate.saving(self) -> F64 { @before - @after }
 
-// A difference that would print as 0.0 isn't a finding, however small its margin is.
 pub fn Estimate.is_clear(self) -> Bool {
   claim result == ((@before - @after).abs() > @margin and (@before - @after).abs() > 0.05)
 
-  @saving().abs() > max(@margin, 0.05)
+  margin.is_clear(@saving(), @margin)
 }
 
 // The energy saved since the change, which is negative if more was used, and the days added up.
