@@ -1,4 +1,5 @@
 # Reviews
+Each describes the program as it was then. Bugs 1 to 4, and the marker -99, have since been dealt with.
 
 ## 2027-01-08, at ff4f587
 Two bugs. In each, a few days of extreme weather turn a real saving into "no clear change".
