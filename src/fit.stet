@@ -148,6 +148,8 @@ pub fn closest_line(days: [Day], min_days: MinDays) -> Line {
 }
 
 fn days_within(span: Span, days: [Day]) -> List<Day> {
+  claim identical(result, days.filter(day => span.low <= day.temperature <= span.high))
+
   days.filter(day => span.has(day.temperature))
 }
 

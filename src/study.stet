@@ -4,6 +4,7 @@ import ./dates { Run }
 import ./days { EmptyPeriod, MissingHours, unskipped }
 import ./fit { MinDays, Signature, is_supported }
 import ./line { Bend }
+import ./margin
 import ./overlap { days_seen_by, has_seen, saw, seen_by }
 import ./readings { Readings }
 import ./savings { Comparison }
@@ -70,6 +71,20 @@ pub type Study {
   claim if @comparison.estimate is some(estimate) {
     identical(estimate.before, @before.fit.line.mean_kwh(@comparison.weather))
       and identical(estimate.after, @after.fit.line.mean_kwh(@comparison.weather))
+  }
+
+  // The margin goes by that weather too, and by the same reach.
+  claim if @comparison.estimate is some(estimate) {
+    identical(
+      estimate.margin,
+      margin.of_saving(
+        @before,
+        @after,
+        @comparison.weather,
+        one_celsius_degree(@scale),
+        @rules.min_days,
+      ),
+    )
   }
 
   // Neither period is estimated to use less than nothing.
