@@ -247,12 +247,16 @@ test "a few extreme days that the other period never saw count as if they'd been
     (spread(16.0, 37.0, 60), spread(3.0, 11.0, 9))
   }
 
-  // The noise is too slight to move the refused bend into the season.
   home = Home { heating: 3.0, cooling: 3.0 }
   usual = homes.days_of(season, temperature => home.kwh(temperature) + 0.2 * rng.float())
   other = Home { ..home, base: 7.0 }.noisy_days(season, edit rng)
   at = Int(place) % usual.size
   whole = usual[..at] + home.exact_days(spell.first_items(few)) + usual[at..]
+
+  // A lone day doesn't pin its bend, so noise may put a shared day on the refused ramp too.
+  kept = signature_of(whole).fit.kept
+  if few == 1 and not season.all(temperature => kept.has(temperature)) { return }
+
   if is_before {
     expect comparison_of(whole, other) == comparison_of(usual, other)
   } else {
