@@ -1,11 +1,7 @@
 # Notes
 
 ## Open questions about the spec
-- **May a change be announced if it rests on weather that only a far day, set aside, made shared?** It
-  isn't. Say that After's days start at 15 °C, but for one at 5 °C that's set aside. Before's days at
-  14 to 15 °C are then compared, though After's line is only a guess there, and an unchanged home would
-  show a saving. That's against rule 6, which the ticket behind rule 16 doesn't lift. So if a change
-  isn't clear without such temperatures, the interval is widened just to zero. Otherwise it's untouched.
+None.
 
 ## Rules that must always hold
 1. A day with too many missing hours is never used, and every day that's left out is counted.
@@ -28,7 +24,8 @@
     total and count as the report.
 15. The same used days, in the same order and periods, give the same interval, whatever their dates.
 16. Days that are set aside, and far from the shared weather, never widen the interval, except to
-    keep rule 6, as the open question says.
+    keep rule 6. If a change is only clear thanks to weather that such a day made shared, its interval
+    is widened just to zero.
 17. Days set aside never pull the line that's shown.
 
 ## Other rules that a user would notice
