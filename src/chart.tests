@@ -2,6 +2,7 @@ import random
 import ./dates
 import ./days { Day }
 import ./homes { Home, days_of, is_near, retrofit_days, scattered_days, spread, study_of }
+import ./logs { log_of, rows_of }
 import ./readings
 
 fn retrofit() -> Study { study_of(retrofit_days()[..60], retrofit_days()[60..]) }
@@ -420,7 +421,7 @@ test "skipped days aren't drawn, and their note has every run, however many ther
     dates.Run { first: homes.nth_date(3 * index), last: homes.nth_date(3 * index + index % 2) }
   })
 
-  input = readings.parse(homes.hourly_csv(retrofit_days()))
+  input = readings.parse(log_of(rows_of(retrofit_days())))
   skipping = Study(input, study.Rules { ..retrofit().rules, skips })
   expect report.notes(skipping)[0]
     == "Skipped 60 days (30 before and 30 after): {skips.map(skip => "{skip}").join(", ")}."

@@ -2,6 +2,7 @@ import random
 import ./chart
 import ./dates { Run }
 import ./homes { Home, days_of, nth_date, spread, study_of }
+import ./logs { gappy_rows, log_of, rows_of, whole_degrees }
 import ./readings
 import ./report
 
@@ -35,18 +36,10 @@ const log_days = 40
 fn random_rows(date: time.Date, is_whole: Bool, edit rng: random.Rng) -> Text {
   degrees = rng.below(30) - 5
   kwh = if rng.below(8) == 0 { 0 } else { 2 + max(15 - degrees, 0) / 4 }
-  (first, blank) = if is_whole or rng.below(2) == 0 {
-    (0, 0)
-  } else {
-    (24 * (rng.below(4) / 3), rng.below(5))
-  }
-
-  var rows = ""
-  for hour in first..24 {
-    rows.add("{date}T{hour.zero_pad(2)}:00,{if hour < blank { "" } else { "{kwh}" }},{degrees}\n")
-  }
-
-  rows
+  is_gappy = not is_whole and rng.below(2) == 1
+  if is_gappy and rng.below(4) == 3 { return "" }
+  blank = if is_gappy { rng.below(5) } else { 0 }
+  gappy_rows("{date}", blank, "{kwh}", whole_degrees(degrees))
 }
 
 // The first and last dates are whole, and aren't skipped, so neither period is empty.
@@ -66,7 +59,7 @@ fn random_skips(edit rng: random.Rng) -> List<Run> {
 
 fn study_with(log: [Text], skips: [Run]) -> Study {
   rules = study.Rules { change: nth_date(log_days / 2), max_missing: 2, min_days: 5, skips }
-  Study(readings.parse("time,kwh,temp_c\n" + log.join("")), rules)
+  Study(readings.parse(log_of(log.join(""))), rules)
 }
 
 // Returns the numbers that follow `opening` in its line of the report, or zeros if it has none.
@@ -124,8 +117,8 @@ test "the report's total can be added up again from the table's shared days" (se
   var rng = random.new(seed)
   var log = random_log(edit rng)
   for index in 0..log_days / 2 {
-    day = Day { date: nth_date(index), temperature: Temperature.units(10 * index), kwh: 240.0 }
-    log[index] = homes.hourly_csv([day]).trim_prefix("time,kwh,temp_c\n")
+    day = Day { date: nth_date(index), temperature: whole_degrees(index), kwh: 240.0 }
+    log[index] = rows_of([day])
   }
 
   findings = study_with(log, random_skips(edit rng))

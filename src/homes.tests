@@ -3,6 +3,7 @@ import random
 import time
 import ./days { Day, Period }
 import ./fit { MinDays, Signature }
+import ./logs { log_of, rows_of }
 import ./readings
 import ./study { Rules, Study }
 import ./units { Scale, Temperature, as_float }
@@ -61,18 +62,6 @@ pub fn is_near(actual: F64, expected: F64, within: F64 = 1e-6) -> Bool {
   (actual - expected).abs() <= within
 }
 
-// Writes each day as 24 equal hours.
-pub fn hourly_csv(days: [Day], column: Str = "temp_c") -> Text {
-  var text = "time,kwh,{column}\n"
-  for day in days {
-    for hour in 0..24 {
-      text.add("{day.date}T{hour.zero_pad(2)}:00,{day.kwh / 24.0},{day.temperature}\n")
-    }
-  }
-
-  text
-}
-
 // The days are given consecutive dates, and the change comes between the two lists.
 pub fn study_of(
   before: [Day],
@@ -83,7 +72,7 @@ pub fn study_of(
   var days = before + after
   for index in 0..days.size { days[index].date = nth_date(index) }
   rules = Rules { change: nth_date(before.size), max_missing: 2, min_days }
-  Study(readings.parse(hourly_csv(days, scale.column)), rules)
+  Study(readings.parse(log_of(rows_of(days), scale.column)), rules)
 }
 
 // The change is on 2025-03-02. It cuts the heating by a quarter, and the weather is 4 °C milder.

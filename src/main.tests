@@ -1,19 +1,19 @@
 // These tests run the real main on a simulated machine.
 import server/scenarios { CommandResult, read_file, run_command, write_file }
 import ./homes
+import ./logs { date_after, day_rows, gappy_rows, hour_rows, log_of, rows_of, whole_degrees }
 
 // Four days at 5 °C. The second lacks 3 hours, and the third has no rows.
 fn short_log() -> Text {
-  var text = "time,kwh,temp_c\n"
-  for (day, hours) in [(1, 24), (2, 21), (4, 24)] {
-    for hour in 0..hours { text.add("2026-01-0{day}T{hour.zero_pad(2)}:00,1,5\n") }
-  }
-
-  text
+  log_of(
+    hour_rows("2026-01-01", 0, 23, "1", 5)
+      + hour_rows("2026-01-02", 0, 20, "1", 5)
+      + hour_rows("2026-01-04", 0, 23, "1", 5)
+  )
 }
 
 fn with_tool(scene: fn()) {
-  (short, home) = (short_log(), homes.hourly_csv(homes.retrofit_days()))
+  (short, home) = (short_log(), log_of(rows_of(homes.retrofit_days())))
   files = [("short.csv", short.bytes), ("home.csv", home.bytes)]
   scenarios.run(main, autostart: false, files: files, scene)
 }
@@ -75,7 +75,7 @@ test "excluded days are counted in a note" with scenarios {
 
 test "the note only mentions days without rows if there are some" with scenarios {
   with_tool(() => {
-    write_file("blank.csv", short_log() + "2026-01-03T00:00,,5\n")
+    write_file("blank.csv", short_log() + hour_rows("2026-01-03", 0, 0, "", 5))
     expect run_command("blank.csv --change 2026-01-03").stdout
       .ends_with("\nExcluded 2 days with more than 2 hours missing: 1 before and 1 after.\n")
   })
@@ -83,14 +83,12 @@ test "the note only mentions days without rows if there are some" with scenarios
 
 test "an hour that's missing when the clocks go back is counted" with scenarios {
   with_tool(() => {
-    var text = "time,kwh,temp_c\n2026-11-01T00:00-04:00,1,5\n2026-11-01T01:00-04:00,,5\n"
-    for hour in 0..24 {
-      text.add("2026-10-31T{hour.zero_pad(2)}:00-04:00,1,5\n")
-      if hour > 0 { text.add("2026-11-01T{hour.zero_pad(2)}:00-05:00,1,5\n") }
-      text.add("2026-11-02T{hour.zero_pad(2)}:00-05:00,1,5\n")
-    }
-
-    write_file("autumn.csv", text)
+    rows = hour_rows("2026-10-31", 0, 23, "1", 5, "-04:00")
+      + hour_rows("2026-11-01", 0, 0, "1", 5, "-04:00")
+      + hour_rows("2026-11-01", 1, 1, "", 5, "-04:00")
+      + hour_rows("2026-11-01", 1, 23, "1", 5, "-05:00")
+      + hour_rows("2026-11-02", 0, 23, "1", 5, "-05:00")
+    write_file("autumn.csv", log_of(rows))
     expect run_command("autumn.csv --change 2026-11-02 --max-missing 0").stdout
       .ends_with("\nExcluded 1 day with more than 0 hours missing: 1 before and 0 after.\n")
   })
@@ -115,7 +113,7 @@ test "a change outside the data is refused" with scenarios {
 
 test "bad input is named, with its line" with scenarios {
   with_tool(() => {
-    write_file("bad.csv", "time,kwh,temp_f\n2026-01-31T07:00,1,-999\n")
+    write_file("bad.csv", log_of(hour_rows("2026-01-31", 7, 7, "1", -999), "temp_f"))
     expect run_command("bad.csv --change 2026-01-04") == CommandResult {
       exit_code: 1,
       stderr: "signature: line 2: temp_f must be blank, or a number from -94 to 158\n",
@@ -174,31 +172,9 @@ test "the options are held to their ranges" with scenarios {
   })
 }
 
-// Alike rows, from the hour `first` to the hour `last`. A blank `kwh` makes them missing.
-fn hour_rows(date: Str, first: Int, last: Int, kwh: Str, degrees: Int, offset: Str = "") -> Text {
-  var rows = ""
-  for hour in first..=last {
-    rows.add("{date}T{hour.zero_pad(2)}:00{offset},{kwh},{degrees}\n")
-  }
-
-  rows
-}
-
-// Whole days on each side of 2025-07-01. Each is its temperature, and the kWh of each of its hours.
-fn day_rows(before: [(Int, F64)], after: [(Int, F64)]) -> Text {
-  change = time.Date { year: 2025, month: 7, day: 1 }
-  var rows = ""
-  for index, (degrees, kwh) in before + after {
-    date = change.plus_days(index - before.size) else panic("that's a date")
-    rows.add(hour_rows("{date}", 0, 23, "{kwh}", degrees))
-  }
-
-  rows
-}
-
 // Expects exactly this report, and each of its notes in the chart.
 fn expect_report(rows: Str, options: Str, printed: Str, column: Str = "temp_c") {
-  write_file("log.csv", "time,kwh,{column}\n{rows}")
+  write_file("log.csv", log_of(rows, column))
   expect run_command("log.csv --svg chart.svg {options}") == CommandResult { stdout: printed }
   saved = read_file("chart.svg") else panic("the chart was saved")
   notes = printed.split_text("\n\n").last() else panic("a report has paragraphs")
@@ -304,9 +280,9 @@ test "a saving that comes from lost peak hours has a note that counts them" with
   var rows = ""
   for index in 0..3 {
     for (date, peak) in [("2025-06-{28 + index}", "4"), ("2025-07-0{1 + index}", "")] {
-      rows.add(hour_rows(date, 0, 16, "1", 4 + index))
-      rows.add(hour_rows(date, 17, 18, peak, 4 + index))
-      rows.add(hour_rows(date, 19, 23, "1", 4 + index))
+      rows.add(hour_rows(date, 0, 16, "1", whole_degrees(4 + index)))
+      rows.add(hour_rows(date, 17, 18, peak, whole_degrees(4 + index)))
+      rows.add(hour_rows(date, 19, 23, "1", whole_degrees(4 + index)))
     }
   }
 
@@ -558,11 +534,6 @@ test "skipping the days away shows the saving that they hid" with scenarios {
   with_tool(() => expect_report(rows_with_days_away(), options, printed))
 }
 
-// A day at 5 °C whose first `blank` hours are missing.
-fn gappy_rows(date: Str, blank: Int, kwh: Str) -> Text {
-  hour_rows(date, 0, blank - 1, "", 5) + hour_rows(date, blank, 23, kwh, 5)
-}
-
 // 2025-06-24, 2025-06-27 and 2025-07-03 have no rows.
 fn rows_with_gaps() -> Text {
   logs = [
@@ -641,7 +612,7 @@ test "skipped days count toward no bend and no shared weather" with scenarios {
 
 // Runs on four whole days, from 2025-06-29 to 2025-07-02.
 fn run_on_four_days(options: Str) -> CommandResult {
-  write_file("log.csv", "time,kwh,temp_c\n" + day_rows([(5, 1.0), (5, 1.0)], [(5, 1.0), (5, 1.0)]))
+  write_file("log.csv", log_of(day_rows([(5, 1.0), (5, 1.0)], [(5, 1.0), (5, 1.0)])))
   run_command("log.csv {options}")
 }
 
@@ -700,7 +671,7 @@ test "skipping the file's first date doesn't move the start of its period" with 
 
 test "a bad row stops the run, even on a skipped date" with scenarios {
   with_tool(() => {
-    write_file("bad.csv", short_log() + "2026-01-03T00:00,-999,5\n")
+    write_file("bad.csv", short_log() + hour_rows("2026-01-03", 0, 0, "-999", 5))
     result = run_command("bad.csv --change 2026-01-04 --skip 2026-01-03")
     expect result.exit_code == 1 and result.stderr.starts_with("signature: line 71: kwh ")
   })
@@ -708,7 +679,7 @@ test "a bad row stops the run, even on a skipped date" with scenarios {
 
 test "--days replaces a file with a row for each date, and leaves the report alone" with scenarios {
   with_tool(() => {
-    write_file("log.csv", "time,kwh,temp_c\n{rows_with_gaps()}")
+    write_file("log.csv", log_of(rows_with_gaps()))
     write_file("days.csv", "old\n".repeat(500))
     command = "log.csv --change 2025-07-01 {mixed_skips}"
     expect run_command("{command} --days days.csv") == run_command(command)
@@ -734,7 +705,7 @@ test "--days replaces a file with a row for each date, and leaves the report alo
 
 test "the table marks the odd days as used, and is saved beside the chart" with scenarios {
   with_tool(() => {
-    write_file("log.csv", "time,kwh,temp_c\n{rows_with_days_away()}")
+    write_file("log.csv", log_of(rows_with_days_away()))
     command = "log.csv --change 2025-07-01 --min-days 3 --svg chart.svg --days days.csv"
     expect run_command(command).exit_code == 0
     expect read_file("chart.svg")?.starts_with("<svg ") == true
@@ -947,11 +918,11 @@ test "the total has its own direction, even against the verdict" with scenarios 
 }
 
 test "an odd day counts toward the total, whose numbers have commas" with scenarios {
-  // Each of the 1,000 dates from 2025-07-01 has one row.
+  // Each of the 1,000 dates of After has one row.
   var rows = day_rows(List.filled(10, (5, 1.0)), [])
   for index in 0..1000 {
     kwh = if index == 9 { "11" } else { "0.9" }
-    rows.add(hour_rows("{homes.nth_date(181 + index)}", 0, 0, kwh, 5))
+    rows.add(hour_rows(date_after("2025-07-01", index), 0, 0, kwh, 5))
   }
 
   printed = """
@@ -986,9 +957,9 @@ test "the marker -99 is a bad row, in either scale" with scenarios {
     each(("temp_c", 5, 5, "-70 to 70"), ("temp_f", -94, 41, "-94 to 158"))
   rows = day_rows(List.filled(3, (cold, 1.0)), [(mild, 1.0)])
     + hour_rows("2025-07-02", 0, 0, "1", -99)
-    + hour_rows("2025-07-03", 0, 23, "1", mild)
+    + hour_rows("2025-07-03", 0, 23, "1", whole_degrees(mild))
   with_tool(() => {
-    write_file("log.csv", "time,kwh,{column}\n{rows}")
+    write_file("log.csv", log_of(rows, column))
     expect run_command("log.csv --change 2025-07-01") == CommandResult {
       exit_code: 1,
       stderr: "signature: line 98: {column} must be blank, or a number from {range}\n",
@@ -997,11 +968,11 @@ test "the marker -99 is a bad row, in either scale" with scenarios {
 }
 
 test "losing every other day doesn't make the answer surer" with scenarios {
-  // The habits last for four readings, which are on every other date from 2025-05-30.
+  // The habits last for four readings, which are on every other date.
   var rows = ""
   for index in 0..32 {
     habits = if index < 16 { ["1.1", "0.9"] } else { ["0.98", "0.78"] }
-    rows.add(hour_rows("{homes.nth_date(149 + 2 * index)}", 0, 23, habits[index / 4 % 2], 5))
+    rows.add(hour_rows(date_after("2025-05-30", 2 * index), 0, 23, habits[index / 4 % 2], 5))
   }
 
   printed = """

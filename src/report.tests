@@ -1,4 +1,5 @@
 import ./homes { Home, nth_date, scattered_days, spread, study_of }
+import ./logs { hour_rows, log_of, rows_of }
 import ./readings
 import ./units { Temperature }
 
@@ -113,8 +114,8 @@ test "a base load is the home's own, and is given if enough days used just that"
 
 test "every count in a note has commas from 1,000" {
   // Every other date has one row. The first uses next to nothing, and the rest use nothing at all.
-  var log = "time,kwh,temp_c\n{nth_date(0)}T00:00,0.000001,5\n"
-  for index in 1..2003 { log.add("{nth_date(2 * index)}T00:00,0,5\n") }
+  var log = log_of(hour_rows("{nth_date(0)}", 0, 0, "0.000001", 5))
+  for index in 1..2003 { log.add(hour_rows("{nth_date(2 * index)}", 0, 0, "0", 5)) }
   rules = study.Rules { change: nth_date(2002), max_missing: 23, min_days: 10 }
   expect notes(Study(readings.parse(log), rules)) == [
     "Excluded 2,002 days with more than 23 hours missing: 1,001 before and 1,001 after. That includes 2,002 days with no rows at all.",
@@ -141,7 +142,7 @@ test "the notes come in their order, and a refused bend isn't also called unseen
   home = Home { base: 0.0, heating: 2.0, cooling: 3.0 }
   weather = spread(0.0, 9.0, 10) + spread(17.0, 20.0, 10) + spread(25.0, 34.0, 10)
   logged = home.exact_days(weather + weather[..25])
-  log = homes.hourly_csv(logged).replace("2025-01-01T05:00,1.25,", "2025-01-01T05:00,,")
+  log = log_of(rows_of(logged)).replace("2025-01-01T05:00,1.25,", "2025-01-01T05:00,,")
   rules = study.Rules { change: nth_date(30), max_missing: 2, min_days: 10 }
   expect notes(Study(readings.parse(log), rules)) == [
     "No day was excluded: none has more than 2 hours missing.",
@@ -192,7 +193,7 @@ test "the counts of odd days have commas from 1,000" {
 }
 
 test "the counts of skipped days have commas from 1,000" {
-  log = "time,kwh,temp_c\n{nth_date(0)}T00:00,1,5\n{nth_date(2002)}T00:00,1,5\n"
+  log = log_of([0, 2002].map(index => hour_rows("{nth_date(index)}", 0, 0, "1", 5)).join(""))
   skips: List<Run> = [Run { first: nth_date(1), last: nth_date(2001) }]
   rules = study.Rules { change: nth_date(1001), max_missing: 23, min_days: 10, skips }
   expect notes(Study(readings.parse(log), rules))[..2] == [
