@@ -12,10 +12,11 @@ fn short_log() -> Text {
   )
 }
 
-fn with_tool(scene: fn()) {
-  (short, home) = (short_log(), log_of(rows_of(homes.retrofit_days())))
-  files = [("short.csv", short.bytes), ("home.csv", home.bytes)]
-  scenarios.run(main, autostart: false, files: files, scene)
+fn home_log() -> Text { log_of(rows_of(homes.retrofit_days())) }
+
+// The machine has just one file, which is log.csv.
+fn with_log(log: Str, scene: fn()) {
+  scenarios.run(main, autostart: false, files: [("log.csv", log.bytes)], scene)
 }
 
 const home_report = """
@@ -50,61 +51,59 @@ const home_report = """
   """
 
 test "the report compares the periods, and describes each" with scenarios {
-  with_tool(() => {
-    expect run_command("home.csv --change 2025-03-02") == CommandResult { stdout: home_report }
+  with_log(home_log(), () => {
+    expect run_command("log.csv --change 2025-03-02") == CommandResult { stdout: home_report }
   })
 }
 
 test "a refused bend is named in a note" with scenarios {
-  with_tool(() => {
-    expect run_command("home.csv --change 2025-03-02 --min-days 15").stdout.contains(
+  with_log(home_log(), () => {
+    expect run_command("log.csv --change 2025-03-02 --min-days 15").stdout.contains(
       "Before: a line that bends at 15.0 °C and 22.0 °C was refused, as it needs 15 days on each side and between."
     )
   })
 }
 
 test "excluded days are counted in a note" with scenarios {
-  with_tool(() => {
-    report = run_command("short.csv --change 2026-01-04").stdout
+  with_log(short_log(), () => {
+    report = run_command("log.csv --change 2026-01-04").stdout
     expect report.contains("Excluded 2 days with more than 2 hours missing: 2 before and 0 after. ")
     expect report.ends_with(" That includes 1 day with no rows at all.\n")
-    expect run_command("short.csv --change 2026-01-03 --max-missing 3").stdout
+    expect run_command("log.csv --change 2026-01-03 --max-missing 3").stdout
       .contains("Excluded 1 day with more than 3 hours missing: 0 before and 1 after. ")
   })
 }
 
 test "the note only mentions days without rows if there are some" with scenarios {
-  with_tool(() => {
-    write_file("blank.csv", short_log() + hour_rows("2026-01-03", 0, 0, "", 5))
-    expect run_command("blank.csv --change 2026-01-03").stdout
+  with_log(short_log() + hour_rows("2026-01-03", 0, 0, "", 5), () => {
+    expect run_command("log.csv --change 2026-01-03").stdout
       .ends_with("\nExcluded 2 days with more than 2 hours missing: 1 before and 1 after.\n")
   })
 }
 
 test "an hour that's missing when the clocks go back is counted" with scenarios {
-  with_tool(() => {
-    rows = hour_rows("2026-10-31", 0, 23, "1", 5, "-04:00")
-      + hour_rows("2026-11-01", 0, 0, "1", 5, "-04:00")
-      + hour_rows("2026-11-01", 1, 1, "", 5, "-04:00")
-      + hour_rows("2026-11-01", 1, 23, "1", 5, "-05:00")
-      + hour_rows("2026-11-02", 0, 23, "1", 5, "-05:00")
-    write_file("autumn.csv", log_of(rows))
-    expect run_command("autumn.csv --change 2026-11-02 --max-missing 0").stdout
+  rows = hour_rows("2026-10-31", 0, 23, "1", 5, "-04:00")
+    + hour_rows("2026-11-01", 0, 0, "1", 5, "-04:00")
+    + hour_rows("2026-11-01", 1, 1, "", 5, "-04:00")
+    + hour_rows("2026-11-01", 1, 23, "1", 5, "-05:00")
+    + hour_rows("2026-11-02", 0, 23, "1", 5, "-05:00")
+  with_log(log_of(rows), () => {
+    expect run_command("log.csv --change 2026-11-02 --max-missing 0").stdout
       .ends_with("\nExcluded 1 day with more than 0 hours missing: 1 before and 0 after.\n")
   })
 }
 
 test "with too few shared days, there's no estimate" with scenarios {
-  with_tool(() => {
-    report = run_command("short.csv --change 2026-01-04").stdout
+  with_log(short_log(), () => {
+    report = run_command("log.csv --change 2026-01-04").stdout
     expect report.starts_with("No estimate: too little weather in common\n")
     expect report.contains("same weather: needs 10 days from each period\n")
   })
 }
 
 test "a change outside the data is refused" with scenarios {
-  with_tool(() => {
-    expect run_command("short.csv --change 2026-01-05") == CommandResult {
+  with_log(short_log(), () => {
+    expect run_command("log.csv --change 2026-01-05") == CommandResult {
       exit_code: 1,
       stderr: "signature: there's no complete day after the change on 2026-01-05\n",
     }
@@ -112,9 +111,8 @@ test "a change outside the data is refused" with scenarios {
 }
 
 test "bad input is named, with its line" with scenarios {
-  with_tool(() => {
-    write_file("bad.csv", log_of(hour_rows("2026-01-31", 7, 7, "1", -999), "temp_f"))
-    expect run_command("bad.csv --change 2026-01-04") == CommandResult {
+  with_log(log_of(hour_rows("2026-01-31", 7, 7, "1", -999), "temp_f"), () => {
+    expect run_command("log.csv --change 2026-01-04") == CommandResult {
       exit_code: 1,
       stderr: "signature: line 2: temp_f must be blank, or a number from -94 to 158\n",
     }
@@ -125,41 +123,41 @@ test "bad input is named, with its line" with scenarios {
 }
 
 test "--svg saves the chart, and the report is still printed" with scenarios {
-  with_tool(() => {
-    expect run_command("home.csv --change 2025-03-02 --svg chart.svg")
+  with_log(home_log(), () => {
+    expect run_command("log.csv --change 2025-03-02 --svg chart.svg")
       == CommandResult { stdout: home_report }
     expect read_file("chart.svg")?.starts_with("<svg ") == true
   })
 }
 
 test "the chart never replaces the readings" with scenarios {
-  with_tool(() => {
-    expect run_command("short.csv --change 2026-01-04 --svg ./short.csv")
+  with_log(short_log(), () => {
+    expect run_command("log.csv --change 2026-01-04 --svg ./log.csv")
       == CommandResult { exit_code: 2, stderr: "signature: --svg names the input file\n" }
-    expect read_file("short.csv") == short_log()
+    expect read_file("log.csv") == short_log()
   })
 }
 
 test "a chart that can't be saved is an error" with scenarios {
-  with_tool(() => {
-    result = run_command("short.csv --change 2026-01-04 --svg nowhere/chart.svg")
+  with_log(short_log(), () => {
+    result = run_command("log.csv --change 2026-01-04 --svg nowhere/chart.svg")
     expect result.exit_code == 3
     expect result.stderr.starts_with("signature: the chart wasn't saved: ")
   })
 }
 
 test "the saved chart is the study's, under the options that were given" with scenarios {
-  with_tool(() => {
+  with_log(home_log(), () => {
     days = homes.retrofit_days()
     expected = homes.study_of(days[..60], days[60..], min_days: 15)
-    expect run_command("home.csv --change 2025-03-02 --min-days 15 --svg chart.svg")
+    expect run_command("log.csv --change 2025-03-02 --min-days 15 --svg chart.svg")
       == CommandResult { stdout: report.text(expected) }
     expect read_file("chart.svg") == chart.svg(expected)
   })
 }
 
 test "the options are held to their ranges" with scenarios {
-  with_tool(() => {
+  with_log(short_log(), () => {
     (option, exit_code) = each(
       ("--min-days 2", 2),
       ("--min-days 3", 0),
@@ -168,20 +166,21 @@ test "the options are held to their ranges" with scenarios {
       ("--max-missing 23", 0),
       ("--max-missing 24", 2),
     )
-    expect run_command("short.csv --change 2026-01-04 {option}").exit_code == exit_code
+    expect run_command("log.csv --change 2026-01-04 {option}").exit_code == exit_code
   })
 }
 
 // Expects exactly this report, and each of its notes in the chart.
 fn expect_report(rows: Str, options: Str, printed: Str, column: Str = "temp_c") {
-  write_file("log.csv", log_of(rows, column))
-  expect run_command("log.csv --svg chart.svg {options}") == CommandResult { stdout: printed }
-  saved = read_file("chart.svg") else panic("the chart was saved")
-  notes = printed.split_text("\n\n").last() else panic("a report has paragraphs")
-  for note in notes.lines() { expect saved.contains(">{note}<") }
+  with_log(log_of(rows, column), () => {
+    expect run_command("log.csv --svg chart.svg {options}") == CommandResult { stdout: printed }
+    saved = read_file("chart.svg") else panic("the chart was saved")
+    notes = printed.split_text("\n\n").last() else panic("a report has paragraphs")
+    for note in notes.lines() { expect saved.contains(">{note}<") }
+  })
 }
 
-test "a line has no bend if none is left without the days beyond a refused one" with scenarios {
+test "a line is chosen again without a refused ramp, and may then have no bend" with scenarios {
   cold = [(4, 1.14), (5, 1.18), (8, 1.1), (10, 1.08)]
   mild = [(17, 1.01), (18, 1.0), (19, 1.0), (20, 1.0), (21, 1.0), (22, 1.0), (23, 1.0), (25, 0.95)]
   hot = [(26, 1.0), (28, 1.05), (32, 1.08)]
@@ -207,7 +206,7 @@ test "a line has no bend if none is left without the days beyond a refused one" 
     Before: a line that bends at 18.4 °C and 25.0 °C was refused, as it needs 4 days on each side and between.
 
     """
-  with_tool(() => expect_report(rows, "--change 2025-07-01 --min-days 4", printed))
+  expect_report(rows, "--change 2025-07-01 --min-days 4", printed)
 }
 
 test "the hour that the clocks skip in spring isn't missing" with scenarios {
@@ -238,7 +237,7 @@ test "the hour that the clocks skip in spring isn't missing" with scenarios {
     Excluded 363 days with more than 0 hours missing: 113 before and 250 after. That includes 362 days with no rows at all.
 
     """
-  with_tool(() => expect_report(rows, "--change 2025-07-01 --max-missing 0", printed))
+  expect_report(rows, "--change 2025-07-01 --max-missing 0", printed)
 }
 
 test "filled hours go by each day's own length, and only in the days that are used" with scenarios {
@@ -273,7 +272,7 @@ test "filled hours go by each day's own length, and only in the days that are us
     Filled in 3 missing hours: 2 before and 1 after.
 
     """
-  with_tool(() => expect_report(rows, "--change 2025-07-01", printed))
+  expect_report(rows, "--change 2025-07-01", printed)
 }
 
 test "a saving that comes from lost peak hours has a note that counts them" with scenarios {
@@ -309,7 +308,7 @@ test "a saving that comes from lost peak hours has a note that counts them" with
     Filled in 6 missing hours: 0 before and 6 after.
 
     """
-  with_tool(() => expect_report(rows, "--change 2025-07-01 --min-days 3", printed))
+  expect_report(rows, "--change 2025-07-01 --min-days 3", printed)
 }
 
 test "a used day of exactly 0 kWh is kept, and counted in a note" with scenarios {
@@ -346,7 +345,7 @@ test "a used day of exactly 0 kWh is kept, and counted in a note" with scenarios
     Kept 1 day that read 0 kWh: 0 before and 1 after.
 
     """
-  with_tool(() => expect_report(rows, "--change 2025-07-01", printed))
+  expect_report(rows, "--change 2025-07-01", printed)
 }
 
 test "a bend in weather that nobody saw keeps its label, and gets a note" with scenarios {
@@ -376,7 +375,7 @@ test "a bend in weather that nobody saw keeps its label, and gets a note" with s
     Before: the bend at 18.0 °C is in weather that this period never saw.
 
     """
-  with_tool(() => expect_report(rows, "--change 2025-07-01 --min-days 3", printed))
+  expect_report(rows, "--change 2025-07-01 --min-days 3", printed)
 }
 
 test "a sloped line counts as 0 in the weather where it runs below zero" with scenarios {
@@ -404,7 +403,7 @@ test "a sloped line counts as 0 in the weather where it runs below zero" with sc
     Kept 7 days that read 0 kWh: 3 before and 4 after.
 
     """
-  with_tool(() => expect_report(rows, "--change 2025-07-01 --min-days 3", printed))
+  expect_report(rows, "--change 2025-07-01 --min-days 3", printed)
 }
 
 test "a base load that's fitted below zero is given as 0" with scenarios {
@@ -436,7 +435,7 @@ test "a base load that's fitted below zero is given as 0" with scenarios {
     Kept 5 days that read 0 kWh: 5 before and 0 after.
 
     """
-  with_tool(() => expect_report(rows, "--change 2025-07-01 --min-days 3", printed))
+  expect_report(rows, "--change 2025-07-01 --min-days 3", printed)
 }
 
 // A home that saves 10%, and was empty on 2025-06-23 and 2025-06-24.
@@ -471,7 +470,7 @@ test "days away are named in a note, and still used" with scenarios {
     Before: kept 2 odd days, far from the line: 2025-06-23..2025-06-24.
 
     """
-  with_tool(() => expect_report(rows_with_days_away(), "--change 2025-07-01 --min-days 3", printed))
+  expect_report(rows_with_days_away(), "--change 2025-07-01 --min-days 3", printed)
 }
 
 test "each period has its own note on odd days, after the others" with scenarios {
@@ -503,7 +502,7 @@ test "each period has its own note on odd days, after the others" with scenarios
     After: kept 8 odd days, far from the line: 2025-07-02, 2025-07-04, 2025-07-06, 2025-07-08, 2025-07-13..2025-07-14, and 2 more days.
 
     """
-  with_tool(() => expect_report(rows, "--change 2025-07-01", printed))
+  expect_report(rows, "--change 2025-07-01", printed)
 }
 
 test "skipping the days away shows the saving that they hid" with scenarios {
@@ -531,7 +530,7 @@ test "skipping the days away shows the saving that they hid" with scenarios {
 
     """
   options = "--change 2025-07-01 --min-days 3 --skip 2025-06-23..2025-06-24"
-  with_tool(() => expect_report(rows_with_days_away(), options, printed))
+  expect_report(rows_with_days_away(), options, printed)
 }
 
 // 2025-06-24, 2025-06-27 and 2025-07-03 have no rows.
@@ -577,7 +576,7 @@ test "a skipped date counts once, however it's named and whatever it lacks" with
     Filled in 3 missing hours: 1 before and 2 after.
 
     """
-  with_tool(() => expect_report(rows_with_gaps(), "--change 2025-07-01 {mixed_skips}", printed))
+  expect_report(rows_with_gaps(), "--change 2025-07-01 {mixed_skips}", printed)
 }
 
 test "skipped days count toward no bend and no shared weather" with scenarios {
@@ -607,14 +606,11 @@ test "skipped days count toward no bend and no shared weather" with scenarios {
 
     """
   options = "--change 2025-07-01 --min-days 3 --skip 2025-06-27..2025-06-28 --skip 2025-06-30"
-  with_tool(() => expect_report(rows, options, printed))
+  expect_report(rows, options, printed)
 }
 
-// Runs on four whole days, from 2025-06-29 to 2025-07-02.
-fn run_on_four_days(options: Str) -> CommandResult {
-  write_file("log.csv", log_of(day_rows([(5, 1.0), (5, 1.0)], [(5, 1.0), (5, 1.0)])))
-  run_command("log.csv {options}")
-}
+// Four whole days, from 2025-06-29 to 2025-07-02.
+fn four_day_log() -> Text { log_of(day_rows([(5, 1.0), (5, 1.0)], [(5, 1.0), (5, 1.0)])) }
 
 test "the error for an empty period says if any of its own dates were skipped" with scenarios {
   (options, ending) = each(
@@ -628,16 +624,16 @@ test "the error for an empty period says if any of its own dates were skipped" w
     ),
     ("2025-07-03 --skip 2025-07-02..2025-07-09", "after the change on 2025-07-03"),
   )
-  with_tool(() => {
-    expect run_on_four_days("--change {options}")
+  with_log(four_day_log(), () => {
+    expect run_command("log.csv --change {options}")
       == CommandResult { exit_code: 1, stderr: "signature: there's no complete day {ending}\n" }
   })
 }
 
 test "a skip that's wholly outside the file's dates is refused" with scenarios {
   skip = each("2024-06-29..2024-06-30", "2025-06-28", "2025-07-03..2025-07-09")
-  with_tool(() => {
-    expect run_on_four_days("--change 2025-07-01 --skip 2025-06-30 --skip {skip}")
+  with_log(four_day_log(), () => {
+    expect run_command("log.csv --change 2025-07-01 --skip 2025-06-30 --skip {skip}")
       == CommandResult {
         exit_code: 2,
         stderr: "signature: --skip {skip} is outside the file's dates, 2025-06-29..2025-07-02\n",
@@ -655,31 +651,29 @@ test "a backward range or a bad date is refused" with scenarios {
     "2025-06-29..2025-06-30..2025-07-01",
     "2025-06-29,2025-07-01",
   )
-  with_tool(() => {
-    result = run_on_four_days("--change 2025-07-01 --skip {skip}")
+  with_log(four_day_log(), () => {
+    result = run_command("log.csv --change 2025-07-01 --skip {skip}")
     expect result.exit_code == 2 and result.stdout == "" and result.stderr.contains("--skip")
   })
 }
 
 test "skipping the file's first date doesn't move the start of its period" with scenarios {
-  with_tool(() => {
-    printed = run_on_four_days("--change 2025-07-01 --skip 0000-01-01..2025-06-29").stdout
+  with_log(four_day_log(), () => {
+    printed = run_command("log.csv --change 2025-07-01 --skip 0000-01-01..2025-06-29").stdout
     expect printed.contains("\nBefore: 2025-06-29 to 2025-06-30, 1 day at ")
     expect printed.contains("\nSkipped 1 day (1 before and 0 after): 2025-06-29.\n")
   })
 }
 
 test "a bad row stops the run, even on a skipped date" with scenarios {
-  with_tool(() => {
-    write_file("bad.csv", short_log() + hour_rows("2026-01-03", 0, 0, "-999", 5))
-    result = run_command("bad.csv --change 2026-01-04 --skip 2026-01-03")
+  with_log(short_log() + hour_rows("2026-01-03", 0, 0, "-999", 5), () => {
+    result = run_command("log.csv --change 2026-01-04 --skip 2026-01-03")
     expect result.exit_code == 1 and result.stderr.starts_with("signature: line 71: kwh ")
   })
 }
 
 test "--days replaces a file with a row for each date, and leaves the report alone" with scenarios {
-  with_tool(() => {
-    write_file("log.csv", log_of(rows_with_gaps()))
+  with_log(log_of(rows_with_gaps()), () => {
     write_file("days.csv", "old\n".repeat(500))
     command = "log.csv --change 2025-07-01 {mixed_skips}"
     expect run_command("{command} --days days.csv") == run_command(command)
@@ -704,8 +698,7 @@ test "--days replaces a file with a row for each date, and leaves the report alo
 }
 
 test "the table marks the odd days as used, and is saved beside the chart" with scenarios {
-  with_tool(() => {
-    write_file("log.csv", log_of(rows_with_days_away()))
+  with_log(log_of(rows_with_days_away()), () => {
     command = "log.csv --change 2025-07-01 --min-days 3 --svg chart.svg --days days.csv"
     expect run_command(command).exit_code == 0
     expect read_file("chart.svg")?.starts_with("<svg ") == true
@@ -719,24 +712,24 @@ test "the table marks the odd days as used, and is saved beside the chart" with 
 
 test "nothing is written if an output names the input, or both name one file" with scenarios {
   (options, problem) = each(
-    ("--svg new --days ./short.csv", "--days names the input file"),
-    ("--svg short.csv --days new", "--svg names the input file"),
+    ("--svg new --days ./log.csv", "--days names the input file"),
+    ("--svg log.csv --days new", "--svg names the input file"),
     ("--svg new --days new", "--days names the chart's file"),
     ("--svg new --days ./new", "--days names the chart's file"),
     ("--svg ./old --days old", "--days names the chart's file"),
   )
-  with_tool(() => {
+  with_log(short_log(), () => {
     write_file("old", "kept")
-    expect run_command("short.csv --change 2026-01-04 {options}")
+    expect run_command("log.csv --change 2026-01-04 {options}")
       == CommandResult { exit_code: 2, stderr: "signature: {problem}\n" }
-    expect read_file("short.csv") == short_log() and read_file("old") == "kept"
+    expect read_file("log.csv") == short_log() and read_file("old") == "kept"
     expect read_file("new") is none
   })
 }
 
 test "a table that can't be saved is an error" with scenarios {
-  with_tool(() => {
-    result = run_command("short.csv --change 2026-01-04 --days nowhere/days.csv")
+  with_log(short_log(), () => {
+    result = run_command("log.csv --change 2026-01-04 --days nowhere/days.csv")
     expect result.exit_code == 3
     expect result.stderr.starts_with("signature: the table wasn't saved: ")
   })
@@ -768,7 +761,7 @@ test "the total goes by the weather since the change" with scenarios {
     No day was excluded: none has more than 2 hours missing.
 
     """
-  with_tool(() => expect_report(rows, "--change 2025-07-01 --min-days 3", printed))
+  expect_report(rows, "--change 2025-07-01 --min-days 3", printed)
 }
 
 test "skipped and excluded days add nothing to the total" with scenarios {
@@ -801,7 +794,7 @@ test "skipped and excluded days add nothing to the total" with scenarios {
 
     """
   options = "--change 2025-07-01 --min-days 3 --skip 2025-07-02"
-  with_tool(() => expect_report(rows, options, printed))
+  expect_report(rows, options, printed)
 }
 
 test "a rise adds up to a total that says more" with scenarios {
@@ -830,7 +823,7 @@ test "a rise adds up to a total that says more" with scenarios {
     No day was excluded: none has more than 2 hours missing.
 
     """
-  with_tool(() => expect_report(rows, "--change 2025-07-01 --min-days 3", printed, "temp_f"))
+  expect_report(rows, "--change 2025-07-01 --min-days 3", printed, "temp_f")
 }
 
 test "a total that rounds to 0 is neither less nor more" with scenarios {
@@ -857,7 +850,7 @@ test "a total that rounds to 0 is neither less nor more" with scenarios {
     No day was excluded: none has more than 2 hours missing.
 
     """
-  with_tool(() => expect_report(rows, "--change 2025-07-01 --min-days 3", printed))
+  expect_report(rows, "--change 2025-07-01 --min-days 3", printed)
 }
 
 test "with no clear change, there's no total" with scenarios {
@@ -884,7 +877,7 @@ test "with no clear change, there's no total" with scenarios {
     No day was excluded: none has more than 2 hours missing.
 
     """
-  with_tool(() => expect_report(rows, "--change 2025-07-01 --min-days 3", printed))
+  expect_report(rows, "--change 2025-07-01 --min-days 3", printed)
 }
 
 test "the total has its own direction, even against the verdict" with scenarios {
@@ -914,7 +907,7 @@ test "the total has its own direction, even against the verdict" with scenarios 
     No day was excluded: none has more than 2 hours missing.
 
     """
-  with_tool(() => expect_report(rows, "--change 2025-07-01 --min-days 3", printed))
+  expect_report(rows, "--change 2025-07-01 --min-days 3", printed)
 }
 
 test "an odd day counts toward the total, whose numbers have commas" with scenarios {
@@ -949,7 +942,7 @@ test "an odd day counts toward the total, whose numbers have commas" with scenar
     After: kept 1 odd day, far from the line: 2025-07-10.
 
     """
-  with_tool(() => expect_report(rows, "--change 2025-07-01 --max-missing 23", printed))
+  expect_report(rows, "--change 2025-07-01 --max-missing 23", printed)
 }
 
 test "the marker -99 is a bad row, in either scale" with scenarios {
@@ -958,8 +951,7 @@ test "the marker -99 is a bad row, in either scale" with scenarios {
   rows = day_rows(List.filled(3, (cold, 1.0)), [(mild, 1.0)])
     + hour_rows("2025-07-02", 0, 0, "1", -99)
     + hour_rows("2025-07-03", 0, 23, "1", whole_degrees(mild))
-  with_tool(() => {
-    write_file("log.csv", log_of(rows, column))
+  with_log(log_of(rows, column), () => {
     expect run_command("log.csv --change 2025-07-01") == CommandResult {
       exit_code: 1,
       stderr: "signature: line 98: {column} must be blank, or a number from {range}\n",
@@ -996,7 +988,7 @@ test "losing every other day doesn't make the answer surer" with scenarios {
     Excluded 31 days with more than 2 hours missing: 16 before and 15 after. That includes 31 days with no rows at all.
 
     """
-  with_tool(() => expect_report(rows, "--change 2025-07-01", printed))
+  expect_report(rows, "--change 2025-07-01", printed)
 }
 
 // A day at each degree, for a home that heats below 14 °C and cools above 21 °C. It uses `share` of
@@ -1040,7 +1032,7 @@ test "five hot days don't hide a saving, if After never saw such weather" with s
     Before: kept 5 odd days, far from the line: 2025-06-26..2025-06-30.
 
     """
-  with_tool(() => expect_report(rows, "--change 2025-07-01", printed))
+  expect_report(rows, "--change 2025-07-01", printed)
 }
 
 test "a refused start of heating doesn't come back as a turn to cooling" with scenarios {
@@ -1072,7 +1064,7 @@ test "a refused start of heating doesn't come back as a turn to cooling" with sc
     Before: kept 5 odd days, far from the line: 2025-04-02..2025-04-06.
 
     """
-  with_tool(() => expect_report(rows, "--change 2025-07-01", printed))
+  expect_report(rows, "--change 2025-07-01", printed)
 }
 
 test "a winter's few mild days aren't set aside" with scenarios {
@@ -1103,7 +1095,7 @@ test "a winter's few mild days aren't set aside" with scenarios {
     Before: a line that bends at 15.0 °C was refused, as it needs 10 days on each side.
 
     """
-  with_tool(() => expect_report(rows, "--change 2025-07-01", printed))
+  expect_report(rows, "--change 2025-07-01", printed)
 }
 
 // A home that saves 10%, with some `extreme` days in the middle of Before.
@@ -1146,7 +1138,7 @@ test "a cold snap leaves both bends, and the saving" with scenarios {
     Before: kept 4 odd days, far from the line: 2025-06-07..2025-06-10.
 
     """
-  with_tool(() => expect_report(rows, "--change 2025-07-01", printed))
+  expect_report(rows, "--change 2025-07-01", printed)
 }
 
 test "one faulty cold day leaves both bends, and the saving" with scenarios {
@@ -1182,5 +1174,5 @@ test "one faulty cold day leaves both bends, and the saving" with scenarios {
     Before: kept 1 odd day, far from the line: 2025-06-10.
 
     """
-  with_tool(() => expect_report(rows_around([(7, 12.0)]), "--change 2025-07-01", printed))
+  expect_report(rows_around([(7, 12.0)]), "--change 2025-07-01", printed)
 }
