@@ -1,54 +1,25 @@
-// These tests run the real main on a simulated machine.
-import server/scenarios { CommandResult, read_file, run_command, write_file }
-import ./homes
-import ./logs { date_after, day_rows, gappy_rows, hour_rows, log_of, rows_of, whole_degrees }
-
-// Four days at 5 °C. The second lacks 3 hours, and the third has no rows.
-fn short_log() -> Text {
-  log_of(
-    hour_rows("2026-01-01", 0, 23, "1", 5)
-      + hour_rows("2026-01-02", 0, 20, "1", 5)
-      + hour_rows("2026-01-04", 0, 23, "1", 5)
-  )
+// Runs the real main on a simulated machine. The tests in end_to_end/ do too, with a file for each
+// subject.
+import server/scenarios { CommandResult, read_file, run_command }
+import ./logs { date_after, day_rows, gappy_rows, hour_rows, log_of }
+import ./end_to_end/samples {
+  home_log, home_report, mixed_skips, rows_with_days_away, rows_with_gaps, short_log,
 }
 
-fn home_log() -> Text { log_of(rows_of(homes.retrofit_days())) }
-
 // The machine has just one file, which is log.csv.
-fn with_log(log: Str, scene: fn()) {
+pub fn with_log(log: Str, scene: fn()) {
   scenarios.run(main, autostart: false, files: [("log.csv", log.bytes)], scene)
 }
 
-const home_report = """
-  In the same weather, the home used 1.3 kWh a day less (7.2%)
-    both periods saw: 3.5 to 29.0 °C
-    days in that weather: 52 before and 52 after
-    as metered: from 20.9 to 19.8, which is 1.1 kWh a day less (5.3%)
-    same weather: from 18.3 to 17.0, which is 1.3 kWh a day less (7.2%)
-    saving, with about 95% confidence: 1.3 to 1.3 kWh a day
-    since the change: 69 kWh less, over 52 days
-
-  Before: 2025-01-01 to 2025-03-01, 60 days at -0.5 to 29.0 °C
-    shape: two bends, for heating and cooling
-    heating starts below 15.0 °C
-    cooling starts above 22.0 °C
-    base load: 10.0 kWh a day
-    2.00 kWh a day more for each °C colder
-    3.00 kWh a day more for each °C warmer
-    a typical day is 0.0 kWh off the line
-
-  After: 2025-03-02 to 2025-04-30, 60 days at 3.5 to 33.0 °C
-    shape: two bends, for heating and cooling
-    heating starts below 15.0 °C
-    cooling starts above 22.0 °C
-    base load: 10.0 kWh a day
-    1.50 kWh a day more for each °C colder
-    3.00 kWh a day more for each °C warmer
-    a typical day is 0.0 kWh off the line
-
-  No day was excluded: none has more than 2 hours missing.
-
-  """
+// Expects exactly this report, and each of its notes in the chart.
+pub fn expect_report(rows: Str, options: Str, printed: Str, column: Str = "temp_c") {
+  with_log(log_of(rows, column), () => {
+    expect run_command("log.csv --svg chart.svg {options}") == CommandResult { stdout: printed }
+    saved = read_file("chart.svg") else panic("the chart was saved")
+    notes = printed.split_text("\n\n").last() else panic("a report has paragraphs")
+    for note in notes.lines() { expect saved.contains(">{note}<") }
+  })
+}
 
 test "the report compares the periods, and describes each" with scenarios {
   with_log(home_log(), () => {
@@ -64,95 +35,11 @@ test "a refused bend is named in a note" with scenarios {
   })
 }
 
-test "excluded days are counted in a note" with scenarios {
-  with_log(short_log(), () => {
-    report = run_command("log.csv --change 2026-01-04").stdout
-    expect report.contains("Excluded 2 days with more than 2 hours missing: 2 before and 0 after. ")
-    expect report.ends_with(" That includes 1 day with no rows at all.\n")
-    expect run_command("log.csv --change 2026-01-03 --max-missing 3").stdout
-      .contains("Excluded 1 day with more than 3 hours missing: 0 before and 1 after. ")
-  })
-}
-
-test "the note only mentions days without rows if there are some" with scenarios {
-  with_log(short_log() + hour_rows("2026-01-03", 0, 0, "", 5), () => {
-    expect run_command("log.csv --change 2026-01-03").stdout
-      .ends_with("\nExcluded 2 days with more than 2 hours missing: 1 before and 1 after.\n")
-  })
-}
-
-test "an hour that's missing when the clocks go back is counted" with scenarios {
-  rows = hour_rows("2026-10-31", 0, 23, "1", 5, "-04:00")
-    + hour_rows("2026-11-01", 0, 0, "1", 5, "-04:00")
-    + hour_rows("2026-11-01", 1, 1, "", 5, "-04:00")
-    + hour_rows("2026-11-01", 1, 23, "1", 5, "-05:00")
-    + hour_rows("2026-11-02", 0, 23, "1", 5, "-05:00")
-  with_log(log_of(rows), () => {
-    expect run_command("log.csv --change 2026-11-02 --max-missing 0").stdout
-      .ends_with("\nExcluded 1 day with more than 0 hours missing: 1 before and 0 after.\n")
-  })
-}
-
 test "with too few shared days, there's no estimate" with scenarios {
   with_log(short_log(), () => {
     report = run_command("log.csv --change 2026-01-04").stdout
     expect report.starts_with("No estimate: too little weather in common\n")
     expect report.contains("same weather: needs 10 days from each period\n")
-  })
-}
-
-test "a change outside the data is refused" with scenarios {
-  with_log(short_log(), () => {
-    expect run_command("log.csv --change 2026-01-05") == CommandResult {
-      exit_code: 1,
-      stderr: "signature: there's no complete day after the change on 2026-01-05\n",
-    }
-  })
-}
-
-test "bad input is named, with its line" with scenarios {
-  with_log(log_of(hour_rows("2026-01-31", 7, 7, "1", -999), "temp_f"), () => {
-    expect run_command("log.csv --change 2026-01-04") == CommandResult {
-      exit_code: 1,
-      stderr: "signature: line 2: temp_f must be blank, or a number from -94 to 158\n",
-    }
-
-    expect run_command("x --change 2026-01-04")
-      == CommandResult { exit_code: 2, stderr: "signature: \"x\": no such file or folder\n" }
-  })
-}
-
-test "--svg saves the chart, and the report is still printed" with scenarios {
-  with_log(home_log(), () => {
-    expect run_command("log.csv --change 2025-03-02 --svg chart.svg")
-      == CommandResult { stdout: home_report }
-    expect read_file("chart.svg")?.starts_with("<svg ") == true
-  })
-}
-
-test "the chart never replaces the readings" with scenarios {
-  with_log(short_log(), () => {
-    expect run_command("log.csv --change 2026-01-04 --svg ./log.csv")
-      == CommandResult { exit_code: 2, stderr: "signature: --svg names the input file\n" }
-    expect read_file("log.csv") == short_log()
-  })
-}
-
-test "a chart that can't be saved is an error" with scenarios {
-  with_log(short_log(), () => {
-    result = run_command("log.csv --change 2026-01-04 --svg nowhere/chart.svg")
-    expect result.exit_code == 3
-    expect result.stderr.starts_with("signature: the chart wasn't saved: ")
-  })
-}
-
-test "the saved chart is the study's, under the options that were given" with scenarios {
-  with_log(home_log(), () => {
-    days = homes.retrofit_days()
-    expected = homes.study_of(days[..60], days[60..], min_days: 15)
-    expect run_command("log.csv --change 2025-03-02 --min-days 15 --svg chart.svg")
-      == CommandResult { stdout: report.text(expected) }
-    expect read_file("chart.svg") == chart.svg(expected)
   })
 }
 
@@ -167,16 +54,6 @@ test "the options are held to their ranges" with scenarios {
       ("--max-missing 24", 2),
     )
     expect run_command("log.csv --change 2026-01-04 {option}").exit_code == exit_code
-  })
-}
-
-// Expects exactly this report, and each of its notes in the chart.
-fn expect_report(rows: Str, options: Str, printed: Str, column: Str = "temp_c") {
-  with_log(log_of(rows, column), () => {
-    expect run_command("log.csv --svg chart.svg {options}") == CommandResult { stdout: printed }
-    saved = read_file("chart.svg") else panic("the chart was saved")
-    notes = printed.split_text("\n\n").last() else panic("a report has paragraphs")
-    for note in notes.lines() { expect saved.contains(">{note}<") }
   })
 }
 
@@ -207,145 +84,6 @@ test "a line is chosen again without a refused ramp, and may then have no bend" 
 
     """
   expect_report(rows, "--change 2025-07-01 --min-days 4", printed)
-}
-
-test "the hour that the clocks skip in spring isn't missing" with scenarios {
-  rows = hour_rows("2025-03-09", 0, 1, "1", 5, "-05:00")
-    + hour_rows("2025-03-09", 3, 23, "1", 5, "-04:00")
-    + hour_rows("2026-03-07", 0, 23, "0.5", 5, "-05:00")
-    + hour_rows("2026-03-08", 0, 1, "0.5", 5, "-05:00")
-    + hour_rows("2026-03-08", 3, 9, "0.5", 5, "-04:00")
-    + hour_rows("2026-03-08", 10, 10, "", 5, "-04:00")
-    + hour_rows("2026-03-08", 11, 23, "0.5", 5, "-04:00")
-  printed = """
-    No estimate: too little weather in common
-      both periods saw: 5.0 °C
-      days in that weather: 1 before and 1 after
-      as metered: from 24.0 to 12.0, which is 12.0 kWh a day less (50.0%)
-      same weather: needs 10 days from each period
-
-    Before: 2025-03-09 to 2025-06-30, 1 day at 5.0 °C
-      shape: flat
-      base load: 24.0 kWh a day
-      a typical day is 0.0 kWh off the line
-
-    After: 2025-07-01 to 2026-03-08, 1 day at 5.0 °C
-      shape: flat
-      base load: 12.0 kWh a day
-      a typical day is 0.0 kWh off the line
-
-    Excluded 363 days with more than 0 hours missing: 113 before and 250 after. That includes 362 days with no rows at all.
-
-    """
-  expect_report(rows, "--change 2025-07-01 --max-missing 0", printed)
-}
-
-test "filled hours go by each day's own length, and only in the days that are used" with scenarios {
-  rows = hour_rows("2025-03-09", 0, 1, "1", 5, "-05:00")
-    + hour_rows("2025-03-09", 3, 9, "1", 5, "-04:00")
-    + hour_rows("2025-03-09", 10, 11, "", 5, "-04:00")
-    + hour_rows("2025-03-09", 12, 23, "1", 5, "-04:00")
-    + hour_rows("2025-11-02", 0, 1, "0.5", 5, "-04:00")
-    + hour_rows("2025-11-02", 1, 1, "", 5, "-05:00")
-    + hour_rows("2025-11-02", 2, 23, "0.5", 5, "-05:00")
-    + hour_rows("2025-11-03", 0, 3, "0.5", 5, "-05:00")
-    + hour_rows("2025-11-03", 4, 6, "", 5, "-05:00")
-    + hour_rows("2025-11-03", 7, 23, "0.5", 5, "-05:00")
-  printed = """
-    No estimate: too little weather in common
-      both periods saw: 5.0 °C
-      days in that weather: 1 before and 1 after
-      as metered: from 24.0 to 12.0, which is 12.0 kWh a day less (50.0%)
-      same weather: needs 10 days from each period
-
-    Before: 2025-03-09 to 2025-06-30, 1 day at 5.0 °C
-      shape: flat
-      base load: 24.0 kWh a day
-      a typical day is 0.0 kWh off the line
-
-    After: 2025-07-01 to 2025-11-03, 1 day at 5.0 °C
-      shape: flat
-      base load: 12.0 kWh a day
-      a typical day is 0.0 kWh off the line
-
-    Excluded 238 days with more than 2 hours missing: 113 before and 125 after. That includes 237 days with no rows at all.
-    Filled in 3 missing hours: 2 before and 1 after.
-
-    """
-  expect_report(rows, "--change 2025-07-01", printed)
-}
-
-test "a saving that comes from lost peak hours has a note that counts them" with scenarios {
-  var rows = ""
-  for index in 0..3 {
-    for (date, peak) in [("2025-06-{28 + index}", "4"), ("2025-07-0{1 + index}", "")] {
-      rows.add(hour_rows(date, 0, 16, "1", whole_degrees(4 + index)))
-      rows.add(hour_rows(date, 17, 18, peak, whole_degrees(4 + index)))
-      rows.add(hour_rows(date, 19, 23, "1", whole_degrees(4 + index)))
-    }
-  }
-
-  printed = """
-    In the same weather, the home used 6.0 kWh a day less (20.0%)
-      both periods saw: 4.0 to 6.0 °C
-      days in that weather: 3 before and 3 after
-      as metered: from 30.0 to 24.0, which is 6.0 kWh a day less (20.0%)
-      same weather: from 30.0 to 24.0, which is 6.0 kWh a day less (20.0%)
-      saving, with about 95% confidence: 6.0 to 6.0 kWh a day
-      since the change: 18 kWh less, over 3 days
-
-    Before: 2025-06-28 to 2025-06-30, 3 days at 4.0 to 6.0 °C
-      shape: flat
-      base load: 30.0 kWh a day
-      a typical day is 0.0 kWh off the line
-
-    After: 2025-07-01 to 2025-07-03, 3 days at 4.0 to 6.0 °C
-      shape: flat
-      base load: 24.0 kWh a day
-      a typical day is 0.0 kWh off the line
-
-    No day was excluded: none has more than 2 hours missing.
-    Filled in 6 missing hours: 0 before and 6 after.
-
-    """
-  expect_report(rows, "--change 2025-07-01 --min-days 3", printed)
-}
-
-test "a used day of exactly 0 kWh is kept, and counted in a note" with scenarios {
-  rows = hour_rows("2025-06-29", 0, 23, "1", 5)
-    + hour_rows("2025-06-30", 0, 6, "0", 5)
-    + hour_rows("2025-06-30", 7, 7, "0.024", 5)
-    + hour_rows("2025-06-30", 8, 23, "0", 5)
-    + hour_rows("2025-07-01", 0, 23, "0.5", 5)
-    + hour_rows("2025-07-02", 0, 2, "0", 5)
-    + hour_rows("2025-07-02", 3, 3, "", 5)
-    + hour_rows("2025-07-02", 4, 23, "0", 5)
-    + hour_rows("2025-07-03", 0, 2, "0", 5)
-    + hour_rows("2025-07-03", 3, 5, "", 5)
-    + hour_rows("2025-07-03", 6, 23, "0", 5)
-  printed = """
-    No estimate: too little weather in common
-      both periods saw: 5.0 °C
-      days in that weather: 2 before and 2 after
-      as metered: from 12.0 to 6.0, which is 6.0 kWh a day less (50.0%)
-      same weather: needs 10 days from each period
-
-    Before: 2025-06-29 to 2025-06-30, 2 days at 5.0 °C
-      shape: flat
-      base load: 12.0 kWh a day
-      a typical day is 12.0 kWh off the line
-
-    After: 2025-07-01 to 2025-07-03, 2 days at 5.0 °C
-      shape: flat
-      base load: 6.0 kWh a day
-      a typical day is 6.0 kWh off the line
-
-    Excluded 1 day with more than 2 hours missing: 0 before and 1 after.
-    Filled in 1 missing hour: 0 before and 1 after.
-    Kept 1 day that read 0 kWh: 0 before and 1 after.
-
-    """
-  expect_report(rows, "--change 2025-07-01", printed)
 }
 
 test "a bend in weather that nobody saw keeps its label, and gets a note" with scenarios {
@@ -438,15 +176,6 @@ test "a base load that's fitted below zero is given as 0" with scenarios {
   expect_report(rows, "--change 2025-07-01 --min-days 3", printed)
 }
 
-// A home that saves 10%, and was empty on 2025-06-23 and 2025-06-24.
-fn rows_with_days_away() -> Text {
-  early = [(0, 2.0), (1, 1.9), (2, 1.8), (3, 1.7), (4, 1.6), (5, 1.5)]
-  away = [(4, 0.2), (5, 0.2)]
-  late = [(6, 1.4), (7, 1.3), (8, 1.2), (9, 1.1), (4, 1.6), (5, 1.5)]
-  after = [(0, 1.8), (3, 1.53), (6, 1.26), (7, 1.17), (8, 1.08), (9, 0.99)]
-  day_rows(early[..] + away + late, after)
-}
-
 test "days away are named in a note, and still used" with scenarios {
   printed = """
     In the same weather, there's no clear change in energy use
@@ -532,26 +261,6 @@ test "skipping the days away shows the saving that they hid" with scenarios {
   options = "--change 2025-07-01 --min-days 3 --skip 2025-06-23..2025-06-24"
   expect_report(rows_with_days_away(), options, printed)
 }
-
-// 2025-06-24, 2025-06-27 and 2025-07-03 have no rows.
-fn rows_with_gaps() -> Text {
-  logs = [
-    ("06-23", 0, "1"),
-    ("06-25", 1, "1"),
-    ("06-26", 3, "1"),
-    ("06-28", 1, "0"),
-    ("06-29", 0, "1"),
-    ("06-30", 0, "9"),
-    ("07-01", 0, "9"),
-    ("07-02", 0, "0.5"),
-    ("07-04", 2, "0.5"),
-    ("07-05", 0, "0.4"),
-  ]
-  logs.map(((day, blank, kwh)) => gappy_rows("2025-{day}", blank, kwh)).join("")
-}
-
-const mixed_skips = "--skip 2025-07-05..2025-08-31 --skip 2025-06-26..2025-06-28 --skip 2025-07-01"
-  + " --skip 2025-06-30 --skip 2025-06-27..2025-06-28"
 
 test "a skipped date counts once, however it's named and whatever it lacks" with scenarios {
   printed = """
@@ -669,69 +378,6 @@ test "a bad row stops the run, even on a skipped date" with scenarios {
   with_log(short_log() + hour_rows("2026-01-03", 0, 0, "-999", 5), () => {
     result = run_command("log.csv --change 2026-01-04 --skip 2026-01-03")
     expect result.exit_code == 1 and result.stderr.starts_with("signature: line 71: kwh ")
-  })
-}
-
-test "--days replaces a file with a row for each date, and leaves the report alone" with scenarios {
-  with_log(log_of(rows_with_gaps()), () => {
-    write_file("days.csv", "old\n".repeat(500))
-    command = "log.csv --change 2025-07-01 {mixed_skips}"
-    expect run_command("{command} --days days.csv") == run_command(command)
-    expect read_file("days.csv") == """
-      date,period,status,temp_c,kwh,line_kwh,filled_hours,shared,odd
-      2025-06-23,before,used,5.0,24.00,24.00,0,yes,no
-      2025-06-24,before,excluded,,,,,,
-      2025-06-25,before,used,5.0,24.00,24.00,1,yes,no
-      2025-06-26,before,skipped,,,,,,
-      2025-06-27,before,skipped,,,,,,
-      2025-06-28,before,skipped,,,,,,
-      2025-06-29,before,used,5.0,24.00,24.00,0,yes,no
-      2025-06-30,before,skipped,,,,,,
-      2025-07-01,after,skipped,,,,,,
-      2025-07-02,after,used,5.0,12.00,12.00,0,yes,no
-      2025-07-03,after,excluded,,,,,,
-      2025-07-04,after,used,5.0,12.00,12.00,2,yes,no
-      2025-07-05,after,skipped,,,,,,
-
-      """
-  })
-}
-
-test "the table marks the odd days as used, and is saved beside the chart" with scenarios {
-  with_log(log_of(rows_with_days_away()), () => {
-    command = "log.csv --change 2025-07-01 --min-days 3 --svg chart.svg --days days.csv"
-    expect run_command(command).exit_code == 0
-    expect read_file("chart.svg")?.starts_with("<svg ") == true
-    saved = read_file("days.csv") else panic("the table was saved")
-    expect saved.lines().filter(row => row.ends_with(",yes")) == [
-      "2025-06-23,before,used,4.0,4.80,32.57,0,yes,yes",
-      "2025-06-24,before,used,5.0,4.80,32.57,0,yes,yes",
-    ]
-  })
-}
-
-test "nothing is written if an output names the input, or both name one file" with scenarios {
-  (options, problem) = each(
-    ("--svg new --days ./log.csv", "--days names the input file"),
-    ("--svg log.csv --days new", "--svg names the input file"),
-    ("--svg new --days new", "--days names the chart's file"),
-    ("--svg new --days ./new", "--days names the chart's file"),
-    ("--svg ./old --days old", "--days names the chart's file"),
-  )
-  with_log(short_log(), () => {
-    write_file("old", "kept")
-    expect run_command("log.csv --change 2026-01-04 {options}")
-      == CommandResult { exit_code: 2, stderr: "signature: {problem}\n" }
-    expect read_file("log.csv") == short_log() and read_file("old") == "kept"
-    expect read_file("new") is none
-  })
-}
-
-test "a table that can't be saved is an error" with scenarios {
-  with_log(short_log(), () => {
-    result = run_command("log.csv --change 2026-01-04 --days nowhere/days.csv")
-    expect result.exit_code == 3
-    expect result.stderr.starts_with("signature: the table wasn't saved: ")
   })
 }
 
@@ -943,20 +589,6 @@ test "an odd day counts toward the total, whose numbers have commas" with scenar
 
     """
   expect_report(rows, "--change 2025-07-01 --max-missing 23", printed)
-}
-
-test "the marker -99 is a bad row, in either scale" with scenarios {
-  (column, cold, mild, range) =
-    each(("temp_c", 5, 5, "-70 to 70"), ("temp_f", -94, 41, "-94 to 158"))
-  rows = day_rows(List.filled(3, (cold, 1.0)), [(mild, 1.0)])
-    + hour_rows("2025-07-02", 0, 0, "1", -99)
-    + hour_rows("2025-07-03", 0, 23, "1", whole_degrees(mild))
-  with_log(log_of(rows, column), () => {
-    expect run_command("log.csv --change 2025-07-01") == CommandResult {
-      exit_code: 1,
-      stderr: "signature: line 98: {column} must be blank, or a number from {range}\n",
-    }
-  })
 }
 
 test "losing every other day doesn't make the answer surer" with scenarios {
