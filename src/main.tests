@@ -1,7 +1,7 @@
 // Runs the real main on a simulated machine. The tests in end_to_end/ do too, with a file for each
 // subject.
 import server/scenarios { CommandResult, read_file, run_command }
-import ./logs { date_after, day_rows, hour_rows, log_of }
+import ./logs { log_of }
 import ./end_to_end/samples { home_log, home_report, short_log }
 
 // The machine has just one file, which is log.csv.
@@ -25,22 +25,6 @@ test "the report compares the periods, and describes each" with scenarios {
   })
 }
 
-test "a refused bend is named in a note" with scenarios {
-  with_log(home_log(), () => {
-    expect run_command("log.csv --change 2025-03-02 --min-days 15").stdout.contains(
-      "Before: a line that bends at 15.0 °C and 22.0 °C was refused, as it needs 15 days on each side and between."
-    )
-  })
-}
-
-test "with too few shared days, there's no estimate" with scenarios {
-  with_log(short_log(), () => {
-    report = run_command("log.csv --change 2026-01-04").stdout
-    expect report.starts_with("No estimate: too little weather in common\n")
-    expect report.contains("same weather: needs 10 days from each period\n")
-  })
-}
-
 test "the options are held to their ranges" with scenarios {
   with_log(short_log(), () => {
     (option, exit_code) = each(
@@ -53,341 +37,4 @@ test "the options are held to their ranges" with scenarios {
     )
     expect run_command("log.csv --change 2026-01-04 {option}").exit_code == exit_code
   })
-}
-
-test "a line is chosen again without a refused ramp, and may then have no bend" with scenarios {
-  cold = [(4, 1.14), (5, 1.18), (8, 1.1), (10, 1.08)]
-  mild = [(17, 1.01), (18, 1.0), (19, 1.0), (20, 1.0), (21, 1.0), (22, 1.0), (23, 1.0), (25, 0.95)]
-  hot = [(26, 1.0), (28, 1.05), (32, 1.08)]
-  rows = day_rows(cold[..] + mild + hot, [(15, 1.0)])
-  printed = """
-    No estimate: too little weather in common
-      both periods saw: no temperature
-      days in that weather: 0 before and 0 after
-      as metered: from 24.9 to 24.0, which is 0.9 kWh a day less (3.8%)
-      same weather: needs 4 days from each period
-
-    Before: 2025-06-16 to 2025-06-30, 15 days at 4.0 to 32.0 °C
-      shape: sloped, with no bend
-      0.22 kWh a day more for each °C colder
-      a typical day is 1.5 kWh off the line
-
-    After: 2025-07-01 to 2025-07-01, 1 day at 15.0 °C
-      shape: flat
-      base load: 24.0 kWh a day
-      a typical day is 0.0 kWh off the line
-
-    No day was excluded: none has more than 2 hours missing.
-    Before: a line that bends at 18.4 °C and 25.0 °C was refused, as it needs 4 days on each side and between.
-
-    """
-  expect_report(rows, "--change 2025-07-01 --min-days 4", printed)
-}
-
-test "a bend in weather that nobody saw keeps its label, and gets a note" with scenarios {
-  winter = [(0, 2.0), (1, 1.9), (2, 1.8), (3, 1.7), (4, 1.6), (5, 1.5)]
-  summer = [(25, 0.9), (26, 1.0), (27, 1.1), (28, 1.2), (29, 1.3), (30, 1.4)]
-  rows = day_rows(winter[..] + summer, [(3, 1.0)])
-  printed = """
-    No estimate: too little weather in common
-      both periods saw: 3.0 °C
-      days in that weather: 1 before and 1 after
-      as metered: from 34.8 to 24.0, which is 10.8 kWh a day less (31.0%)
-      same weather: needs 3 days from each period
-
-    Before: 2025-06-19 to 2025-06-30, 12 days at 0.0 to 30.0 °C
-      shape: one bend, from heating to cooling
-      heating turns to cooling at 18.0 °C
-      2.40 kWh a day more for each °C colder
-      2.40 kWh a day more for each °C warmer
-      a typical day is 0.0 kWh off the line
-
-    After: 2025-07-01 to 2025-07-01, 1 day at 3.0 °C
-      shape: flat
-      base load: 24.0 kWh a day
-      a typical day is 0.0 kWh off the line
-
-    No day was excluded: none has more than 2 hours missing.
-    Before: the bend at 18.0 °C is in weather that this period never saw.
-
-    """
-  expect_report(rows, "--change 2025-07-01 --min-days 3", printed)
-}
-
-test "a sloped line counts as 0 in the weather where it runs below zero" with scenarios {
-  before = [(0, 1.2), (2, 1.0), (4, 0.8), (6, 0.6), (8, 0.4), (14, 0.0), (15, 0.0), (18, 0.0)]
-  rows = day_rows(before, [(14, 0.0), (15, 0.0), (17, 0.0), (18, 0.0)])
-  printed = """
-    In the same weather, there's no clear change in energy use
-      both periods saw: 14.0 to 16.0 °C, 17.0 to 18.0 °C
-      days in that weather: 3 before and 4 after
-      as metered: from 12.0 to 0.0, which is 12.0 kWh a day less (100.0%)
-      same weather: from 0.9 to 0.0, which is 0.9 kWh a day less (100.0%)
-      saving, with about 95% confidence: -8.2 to 10.0 kWh a day
-
-    Before: 2025-06-23 to 2025-06-30, 8 days at 0.0 to 18.0 °C
-      shape: sloped, with no bend
-      1.70 kWh a day more for each °C colder
-      a typical day is 2.4 kWh off the line
-
-    After: 2025-07-01 to 2025-07-04, 4 days at 14.0 to 18.0 °C
-      shape: flat
-      base load: 0.0 kWh a day
-      a typical day is 0.0 kWh off the line
-
-    No day was excluded: none has more than 2 hours missing.
-    Kept 7 days that read 0 kWh: 3 before and 4 after.
-
-    """
-  expect_report(rows, "--change 2025-07-01 --min-days 3", printed)
-}
-
-test "a base load that's fitted below zero is given as 0" with scenarios {
-  cold = [(0, 2.7), (2, 2.34), (4, 1.98), (7, 1.6), (11, 0.8)]
-  mild = [(15, 0.0), (17, 0.0), (18, 0.0), (20, 0.0), (22, 0.0)]
-  rows = day_rows(cold[..] + mild, [(18, 0.05), (20, 0.05), (22, 0.05)])
-  printed = """
-    In the same weather, the home used 1.2 kWh a day more
-      both periods saw: 18.0 to 22.0 °C
-      days in that weather: 3 before and 3 after
-      as metered: from 22.6 to 1.2, which is 21.4 kWh a day less (94.7%)
-      same weather: from 0.0 to 1.2, which is 1.2 kWh a day more
-      saving, with about 95% confidence: -1.3 to -1.1 kWh a day
-      since the change: 4 kWh more, over 3 days
-
-    Before: 2025-06-21 to 2025-06-30, 10 days at 0.0 to 22.0 °C
-      shape: one bend, for heating
-      heating starts below 15.4 °C
-      base load: 0.0 kWh a day
-      4.24 kWh a day more for each °C colder
-      a typical day is 1.1 kWh off the line
-
-    After: 2025-07-01 to 2025-07-03, 3 days at 18.0 to 22.0 °C
-      shape: flat
-      base load: 1.2 kWh a day
-      a typical day is 0.0 kWh off the line
-
-    No day was excluded: none has more than 2 hours missing.
-    Kept 5 days that read 0 kWh: 5 before and 0 after.
-
-    """
-  expect_report(rows, "--change 2025-07-01 --min-days 3", printed)
-}
-
-test "losing every other day doesn't make the answer surer" with scenarios {
-  // The habits last for four readings, which are on every other date.
-  var rows = ""
-  for index in 0..32 {
-    habits = if index < 16 { ["1.1", "0.9"] } else { ["0.98", "0.78"] }
-    rows.add(hour_rows(date_after("2025-05-30", 2 * index), 0, 23, habits[index / 4 % 2], 5))
-  }
-
-  printed = """
-    In the same weather, there's no clear change in energy use
-      both periods saw: 5.0 °C
-      days in that weather: 16 before and 16 after
-      as metered: from 24.0 to 21.1, which is 2.9 kWh a day less (12.0%)
-      same weather: from 24.0 to 21.1, which is 2.9 kWh a day less (12.0%)
-      saving, with about 95% confidence: -2.2 to 7.9 kWh a day
-
-    Before: 2025-05-30 to 2025-06-30, 16 days at 5.0 °C
-      shape: flat
-      base load: 24.0 kWh a day
-      a typical day is 2.4 kWh off the line
-
-    After: 2025-07-01 to 2025-07-31, 16 days at 5.0 °C
-      shape: flat
-      base load: 21.1 kWh a day
-      a typical day is 2.4 kWh off the line
-
-    Excluded 31 days with more than 2 hours missing: 16 before and 15 after. That includes 31 days with no rows at all.
-
-    """
-  expect_report(rows, "--change 2025-07-01", printed)
-}
-
-// A day at each degree, for a home that heats below 14 °C and cools above 21 °C. It uses `share` of
-// its usual energy.
-fn steady_days(coldest: Int, warmest: Int, share: F64 = 1.0) -> List<(Int, F64)> {
-  List.filled_by(warmest - coldest + 1, index => {
-    degrees = coldest + index
-    (degrees, share * (0.5 + 0.1 * F64(max(14 - degrees, 0)) + 0.15 * F64(max(degrees - 21, 0))))
-  })
-}
-
-test "five hot days don't hide a saving, if After never saw such weather" with scenarios {
-  wave = [(25, 1.1), (27, 1.4), (29, 1.7), (28, 1.55), (26, 1.25)]
-  (usual, thrifty) = (steady_days(0, 20), steady_days(0, 20, 0.9))
-  rows = day_rows(usual + usual + wave, thrifty + thrifty)
-  printed = """
-    In the same weather, the home used 2.4 kWh a day less (10.0%)
-      both periods saw: 0.0 to 20.0 °C
-      days in that weather: 42 before and 42 after
-      as metered: from 25.0 to 21.6, which is 3.4 kWh a day less (13.7%)
-      same weather: from 24.0 to 21.6, which is 2.4 kWh a day less (10.0%)
-      saving, with about 95% confidence: 2.4 to 2.4 kWh a day
-      since the change: 101 kWh less, over 42 days
-
-    Before: 2025-05-15 to 2025-06-30, 47 days at 0.0 to 29.0 °C
-      shape: one bend, for heating
-      heating starts below 14.0 °C
-      base load: 12.0 kWh a day
-      2.40 kWh a day more for each °C colder
-      a typical day is 7.2 kWh off the line
-
-    After: 2025-07-01 to 2025-08-11, 42 days at 0.0 to 20.0 °C
-      shape: one bend, for heating
-      heating starts below 14.0 °C
-      base load: 10.8 kWh a day
-      2.16 kWh a day more for each °C colder
-      a typical day is 0.0 kWh off the line
-
-    No day was excluded: none has more than 2 hours missing.
-    Before: a line that bends at 14.0 °C and 21.0 °C was refused, as it needs 10 days on each side and between.
-    Before: kept 5 odd days, far from the line: 2025-06-26..2025-06-30.
-
-    """
-  expect_report(rows, "--change 2025-07-01", printed)
-}
-
-test "a refused start of heating doesn't come back as a turn to cooling" with scenarios {
-  cool = [9, 10, 11, 12, 12, 13, 13, 14, 14, 15]
-  before = cool.map(degrees => (degrees, 0.5 + 0.125 * F64(15 - degrees)))
-    + List.filled_by(80, index => (16 + index % 10, 0.5))
-  rows = day_rows(before, List.filled_by(10, index => (16 + index, 0.45)))
-  printed = """
-    In the same weather, the home used 1.2 kWh a day less (10.0%)
-      both periods saw: 16.0 to 25.0 °C
-      days in that weather: 80 before and 10 after
-      as metered: from 12.9 to 10.8, which is 2.1 kWh a day less (16.3%)
-      same weather: from 12.0 to 10.8, which is 1.2 kWh a day less (10.0%)
-      saving, with about 95% confidence: 1.2 to 1.2 kWh a day
-      since the change: 12 kWh less, over 10 days
-
-    Before: 2025-04-02 to 2025-06-30, 90 days at 9.0 to 25.0 °C
-      shape: flat
-      base load: 12.0 kWh a day
-      a typical day is 3.2 kWh off the line
-
-    After: 2025-07-01 to 2025-07-10, 10 days at 16.0 to 25.0 °C
-      shape: flat
-      base load: 10.8 kWh a day
-      a typical day is 0.0 kWh off the line
-
-    No day was excluded: none has more than 2 hours missing.
-    Before: a line that bends at 15.0 °C was refused, as it needs 10 days on each side.
-    Before: kept 5 odd days, far from the line: 2025-04-02..2025-04-06.
-
-    """
-  expect_report(rows, "--change 2025-07-01", printed)
-}
-
-test "a winter's few mild days aren't set aside" with scenarios {
-  winter = List.filled_by(15, index => (index - 5, 3.0 - 0.125 * F64(index)))
-  mild = List.filled_by(15, index => (16 + index % 5, 0.5))
-  rows = day_rows(winter + mild[..5] + [(20, 0.5)], winter + mild)
-  printed = """
-    In the same weather, there's no clear change in energy use
-      both periods saw: -5.0 to 10.0 °C, 15.0 to 20.0 °C
-      days in that weather: 21 before and 30 after
-      as metered: from 39.9 to 31.5, which is 8.4 kWh a day less (21.0%)
-      same weather: from 35.0 to 34.9, which is 0.0 kWh a day less (0.1%)
-      saving, with about 95% confidence: -19.5 to 19.5 kWh a day
-
-    Before: 2025-06-10 to 2025-06-30, 21 days at -5.0 to 20.0 °C
-      shape: sloped, with no bend
-      2.48 kWh a day more for each °C colder
-      a typical day is 2.8 kWh off the line
-
-    After: 2025-07-01 to 2025-07-30, 30 days at -5.0 to 20.0 °C
-      shape: one bend, for heating
-      heating starts below 15.0 °C
-      base load: 12.0 kWh a day
-      3.00 kWh a day more for each °C colder
-      a typical day is 0.0 kWh off the line
-
-    No day was excluded: none has more than 2 hours missing.
-    Before: a line that bends at 15.0 °C was refused, as it needs 10 days on each side.
-
-    """
-  expect_report(rows, "--change 2025-07-01", printed)
-}
-
-// A home that saves 10%, with some `extreme` days in the middle of Before.
-fn rows_around(extreme: [(Int, F64)]) -> Text {
-  (usual, thrifty) = (steady_days(9, 28), steady_days(9, 28, 0.9))
-  day_rows(usual + extreme + usual, thrifty + thrifty)
-}
-
-test "a cold snap leaves both bends, and the saving" with scenarios {
-  rows = rows_around([(0, 7.9), (-3, 14.2), (-5, 18.4), (-2, 12.1)])
-  printed = """
-    In the same weather, the home used 1.9 kWh a day less (10.0%)
-      both periods saw: 9.0 to 28.0 °C
-      days in that weather: 40 before and 40 after
-      as metered: from 45.8 to 17.0, which is 28.9 kWh a day less (63.0%)
-      same weather: from 18.8 to 17.0, which is 1.9 kWh a day less (10.0%)
-      saving, with about 95% confidence: 1.9 to 1.9 kWh a day
-      since the change: 75 kWh less, over 40 days
-
-    Before: 2025-05-18 to 2025-06-30, 44 days at -5.0 to 28.0 °C
-      shape: two bends, for heating and cooling
-      heating starts below 14.0 °C
-      cooling starts above 21.0 °C
-      base load: 12.0 kWh a day
-      2.40 kWh a day more for each °C colder
-      3.60 kWh a day more for each °C warmer
-      a typical day is 83.8 kWh off the line
-
-    After: 2025-07-01 to 2025-08-09, 40 days at 9.0 to 28.0 °C
-      shape: two bends, for heating and cooling
-      heating starts below 14.0 °C
-      cooling starts above 21.0 °C
-      base load: 10.8 kWh a day
-      2.16 kWh a day more for each °C colder
-      3.24 kWh a day more for each °C warmer
-      a typical day is 0.0 kWh off the line
-
-    No day was excluded: none has more than 2 hours missing.
-    Before: a line that bends at 3.5 °C and 21.8 °C was refused, as it needs 10 days on each side and between.
-    Before: kept 4 odd days, far from the line: 2025-06-07..2025-06-10.
-
-    """
-  expect_report(rows, "--change 2025-07-01", printed)
-}
-
-test "one faulty cold day leaves both bends, and the saving" with scenarios {
-  printed = """
-    In the same weather, the home used 1.9 kWh a day less (10.0%)
-      both periods saw: 9.0 to 28.0 °C
-      days in that weather: 40 before and 40 after
-      as metered: from 25.4 to 17.0, which is 8.4 kWh a day less (33.3%)
-      same weather: from 18.8 to 17.0, which is 1.9 kWh a day less (10.0%)
-      saving, with about 95% confidence: 1.9 to 1.9 kWh a day
-      since the change: 75 kWh less, over 40 days
-
-    Before: 2025-05-21 to 2025-06-30, 41 days at 7.0 to 28.0 °C
-      shape: two bends, for heating and cooling
-      heating starts below 14.0 °C
-      cooling starts above 21.0 °C
-      base load: 12.0 kWh a day
-      2.40 kWh a day more for each °C colder
-      3.60 kWh a day more for each °C warmer
-      a typical day is 40.5 kWh off the line
-
-    After: 2025-07-01 to 2025-08-09, 40 days at 9.0 to 28.0 °C
-      shape: two bends, for heating and cooling
-      heating starts below 14.0 °C
-      cooling starts above 21.0 °C
-      base load: 10.8 kWh a day
-      2.16 kWh a day more for each °C colder
-      3.24 kWh a day more for each °C warmer
-      a typical day is 0.0 kWh off the line
-
-    No day was excluded: none has more than 2 hours missing.
-    Before: a line that bends at 9.1 °C and 21.5 °C was refused, as it needs 10 days on each side and between.
-    Before: kept 1 odd day, far from the line: 2025-06-10.
-
-    """
-  expect_report(rows_around([(7, 12.0)]), "--change 2025-07-01", printed)
 }
