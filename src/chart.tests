@@ -168,22 +168,33 @@ fn expect_drawn_at(chart: Str, points: [Point], values: [(Temperature, F64)]) {
   }
 }
 
-// Any kind of home, in anything from one day to a whole season.
-fn random_days(edit rng: random.Rng) -> List<Day> {
-  home = Home { base: 20.0, heating: F64(rng.below(3)), cooling: F64(rng.below(3)) }
-  (low, high) = (Temperature.units(rng.below(200) - 50), Temperature.units(150 + rng.below(200)))
-  home.noisy_days(spread(low, high, 2 + rng.below(60))[1..], edit rng)
+// A submeter is on the heating, the cooling or both, so it reads nothing on a mild day.
+table Meter  | base: F64 | fewest_days: Int | most_days: Int {
+  whole_home | 20.0      | 1                | 60
+  submeter   | 0.0       | 6                | 45
 }
 
-fn random_study(seed: u32) -> Study {
+// Any kind of home, in any season.
+fn random_days(meter: Meter, edit rng: random.Rng) -> List<Day> {
+  home = Home { base: meter.base, heating: F64(rng.below(3)), cooling: F64(rng.below(3)) }
+  (low, high) = (Temperature.units(rng.below(200) - 50), Temperature.units(150 + rng.below(200)))
+  count = meter.fewest_days + rng.below(meter.most_days - meter.fewest_days + 1)
+  weather = spread(low, high, count + 1)[1..]
+  match meter {
+    :whole_home => home.noisy_days(weather, edit rng)
+    :submeter => days_of(weather, at => home.kwh(at) * (0.7 + 0.6 * rng.float()))
+  }
+}
+
+fn random_study(meter: Meter, seed: u32) -> Study {
   var rng = random.new(seed)
-  before = random_days(edit rng)
-  after = random_days(edit rng)
+  before = random_days(meter, edit rng)
+  after = random_days(meter, edit rng)
   study_of(before, after, if rng.below(2) == 0 { :celsius } else { :fahrenheit }, 3 + rng.below(10))
 }
 
 test "each day, bend and line is where the axes' labels put it" (seed: u32) {
-  study = random_study(seed)
+  study = random_study(:whole_home, seed)
   chart = svg(study)
   for (name, signature) in [("before", study.before), ("after", study.after)] {
     (line, days) = (signature.fit.line, signature.period.days)
@@ -205,7 +216,7 @@ test "each day, bend and line is where the axes' labels put it" (seed: u32) {
 }
 
 test "the chart says what the printed report does" (seed: u32) {
-  study = random_study(seed)
+  study = random_study(:whole_home, seed)
   (chart, printed) = (svg(study), report.text(study))
   [comparison, before, after, notes] =
     printed.split_text("\n\n").list() else panic("a report has four paragraphs")
@@ -301,22 +312,8 @@ test "each range that both periods saw is clear, and only shaded if there's an e
   }
 }
 
-// A meter on the heating, the cooling or both. It reads nothing on a mild day.
-fn submeter_days(edit rng: random.Rng) -> List<Day> {
-  home = Home { base: 0.0, heating: F64(rng.below(3)), cooling: F64(rng.below(3)) }
-  (low, high) = (Temperature.units(rng.below(200) - 50), Temperature.units(150 + rng.below(200)))
-  days_of(spread(low, high, 6 + rng.below(40)), at => home.kwh(at) * (0.7 + 0.6 * rng.float()))
-}
-
-fn submeter_study(seed: u32) -> Study {
-  var rng = random.new(seed)
-  before = submeter_days(edit rng)
-  after = submeter_days(edit rng)
-  study_of(before, after, min_days: 3 + rng.below(10))
-}
-
 test "no energy is printed or drawn below zero" (seed: u32) {
-  study = submeter_study(seed)
+  study = random_study(:submeter, seed)
   printed = report.text(study)
   for fact in printed.lines() {
     if fact.contains("base load: ") or fact.contains("same weather: ") { expect not fact.has('-') }
@@ -343,7 +340,7 @@ fn height_at(path: [Point], x: F64) -> F64 {
 }
 
 test "a line is drawn as fitted down to the axis, then along it, with no mark there" (seed: u32) {
-  study = submeter_study(seed)
+  study = random_study(:submeter, seed)
   (chart, frame) = (svg(study), Frame(study))
   for side in Side.all {
     signature = side.signature(study)
