@@ -43,6 +43,36 @@ test "a winter's few mild days aren't set aside" with scenarios {
   expect_report(rows, "--change 2025-07-01", printed)
 }
 
+test "a line has no bend if one lacks days, and no more can be set aside" with scenarios {
+  // Setting the two cold days aside leaves a start of cooling, with only 6 days above it.
+  mild = [16, 17, 17, 19, 20, 21].map(degrees => (degrees, 0.5))
+  hot = [(22, 0.6), (22, 0.6), (22, 0.6), (23, 0.7), (23, 0.7), (25, 0.9)]
+  rows = day_rows([(7, 2.1), (13, 0.9)][..] + mild + hot, [(18, 0.5)])
+  printed = """
+    No estimate: too little weather in common
+      both periods saw: 18.0 °C
+      days in that weather: 0 before and 1 after
+      as metered: from 17.3 to 12.0, which is 5.3 kWh a day less (30.7%)
+      same weather: needs 7 days from each period
+
+    Before: 2025-06-17 to 2025-06-30, 14 days at 7.0 to 25.0 °C
+      shape: sloped, with no bend
+      0.87 kWh a day more for each °C warmer
+      a typical day is 13.5 kWh off the line
+
+    After: 2025-07-01 to 2025-07-01, 1 day at 18.0 °C
+      shape: flat
+      base load: 12.0 kWh a day
+      a typical day is 0.0 kWh off the line
+
+    No day was excluded: none has more than 2 hours missing.
+    Before: a line that bends at 15.5 °C was refused, as it needs 7 days on each side.
+    Before: kept 2 odd days, far from the line: 2025-06-17..2025-06-18.
+
+    """
+  expect_report(rows, "--change 2025-07-01 --min-days 7", printed)
+}
+
 test "a bend in weather that nobody saw keeps its label, and gets a note" with scenarios {
   winter = [(0, 2.0), (1, 1.9), (2, 1.8), (3, 1.7), (4, 1.6), (5, 1.5)]
   summer = [(25, 0.9), (26, 1.0), (27, 1.1), (28, 1.2), (29, 1.3), (30, 1.4)]

@@ -186,3 +186,37 @@ test "five hot days don't hide a saving, if After never saw such weather" with s
     """
   expect_report(rows, "--change 2025-07-01", printed)
 }
+
+test "the margin allows for the bend that shared days set aside would have made" with scenarios {
+  before = steady_days(8, 20) + [(23, 0.8), (26, 1.25)]
+  rows = day_rows(before, steady_days(7, 23, 0.9))
+  printed = """
+    In the same weather, there's no clear change in energy use
+      both periods saw: 8.0 to 21.0 °C, 22.0 to 23.0 °C
+      days in that weather: 14 before and 16 after
+      as metered: from 17.0 to 14.9, which is 2.1 kWh a day less (12.4%)
+      same weather: from 15.4 to 13.8, which is 1.5 kWh a day less (10.0%)
+      saving, with about 95% confidence: -1.2 to 4.3 kWh a day
+
+    Before: 2025-06-16 to 2025-06-30, 15 days at 8.0 to 26.0 °C
+      shape: one bend, for heating
+      heating starts below 14.0 °C
+      base load: 12.0 kWh a day
+      2.40 kWh a day more for each °C colder
+      a typical day is 5.0 kWh off the line
+
+    After: 2025-07-01 to 2025-07-17, 17 days at 7.0 to 23.0 °C
+      shape: one bend, for heating
+      heating starts below 14.0 °C
+      base load: 10.8 kWh a day
+      2.16 kWh a day more for each °C colder
+      a typical day is 1.8 kWh off the line
+
+    No day was excluded: none has more than 2 hours missing.
+    Before: a line that bends at 14.0 °C and 21.0 °C was refused, as it needs 3 days on each side and between.
+    After: a line that bends at 14.0 °C and 21.0 °C was refused, as it needs 3 days on each side and between.
+    Before: kept 1 odd day, far from the line: 2025-06-30.
+
+    """
+  expect_report(rows, "--change 2025-07-01 --min-days 3", printed)
+}
