@@ -4,6 +4,38 @@ import ../logs { day_rows }
 import ../main { expect_report, with_log }
 import ./samples { home_log }
 
+test "a home that only cools gets one bend, for cooling" with scenarios {
+  before = List.filled_by(12, index => (16 + index, 0.5 + 0.15 * F64(max(index - 5, 0))))
+  after = List.filled_by(13, index => (17 + index, 0.4 + 0.12 * F64(max(index - 4, 0))))
+  printed = """
+    In the same weather, the home used 3.8 kWh a day less (20.0%)
+      both periods saw: 17.0 to 27.0 °C
+      days in that weather: 11 before and 11 after
+      as metered: from 18.3 to 17.6, which is 0.7 kWh a day less (4.0%)
+      same weather: from 18.9 to 15.1, which is 3.8 kWh a day less (20.0%)
+      saving, with about 95% confidence: 3.8 to 3.8 kWh a day
+      since the change: 42 kWh less, over 11 days
+
+    Before: 2025-06-19 to 2025-06-30, 12 days at 16.0 to 27.0 °C
+      shape: one bend, for cooling
+      cooling starts above 21.0 °C
+      base load: 12.0 kWh a day
+      3.60 kWh a day more for each °C warmer
+      a typical day is 0.0 kWh off the line
+
+    After: 2025-07-01 to 2025-07-13, 13 days at 17.0 to 29.0 °C
+      shape: one bend, for cooling
+      cooling starts above 21.0 °C
+      base load: 9.6 kWh a day
+      2.88 kWh a day more for each °C warmer
+      a typical day is 0.0 kWh off the line
+
+    No day was excluded: none has more than 2 hours missing.
+
+    """
+  expect_report(day_rows(before, after), "--change 2025-07-01 --min-days 4", printed)
+}
+
 test "a refused bend is named in a note" with scenarios {
   with_log(home_log(), () => {
     expect run_command("log.csv --change 2025-03-02 --min-days 15").stdout.contains(

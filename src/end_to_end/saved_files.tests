@@ -2,7 +2,7 @@
 import server/scenarios { CommandResult, read_file, run_command, write_file }
 import ../chart
 import ../homes
-import ../logs { log_of }
+import ../logs { day_rows, log_of }
 import ../main { with_log }
 import ../report
 import ./samples {
@@ -70,6 +70,15 @@ test "the chart never replaces the readings" with scenarios {
     expect run_command("log.csv --change 2026-01-04 --svg ./log.csv")
       == CommandResult { exit_code: 2, stderr: "signature: --svg names the input file\n" }
     expect read_file("log.csv") == short_log()
+  })
+}
+
+test "the table never replaces the readings" with scenarios {
+  log = log_of(day_rows([(5, 1.0)], [(5, 1.0)]))
+  with_log(log, () => {
+    expect run_command("log.csv --change 2025-07-01 --days ./log.csv")
+      == CommandResult { exit_code: 2, stderr: "signature: --days names the input file\n" }
+    expect read_file("log.csv") == log
   })
 }
 
