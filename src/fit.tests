@@ -156,7 +156,7 @@ test "any days get a line that fits those that are kept no worse than their mean
   for (tenths, kwh) in points { days += days_of([Temperature.units(tenths)], _ => F64(kwh)) }
 
   fit = choose(days, 3)
-  kept = days.filter(day => fit.kept.has(day.temperature))
+  kept = days.filter(day => fit.kept_span.has(day.temperature))
   expect fit.line.squared_error(kept) <= kept.sum(day => (day.kwh - mean_kwh(kept)).powi(2)) + 1e-6
   expect kept.size == days.size or (fit.refused is not none and kept.size >= 3)
 }
@@ -230,7 +230,7 @@ test "a changeover doesn't stand in for two bends when either ramp is short" {
   expect fit.refused?.shape == :heating_and_cooling
 
   // It has its days, and would otherwise have won.
-  supported = supported_lines(least_squares.closest_lines(days), days, 10)
+  supported = supported_lines(least_squares.fit_each_shape(days), days, 10)
   expect simplest_adequate(supported, days).shape == :changeover
 }
 
@@ -264,7 +264,7 @@ test "days are only set aside if enough remain" {
   days = Home { heating: 2.0 }.exact_days(spread(5.0, 14.0, 5) + spread(15.0, 21.0, 10))
   expect choose(days, 10).line == Line { shape: :flat, base: 10.0 }
   expect choose(days, 11).line.shape == :sloped
-  expect choose(days, 11).kept == temperature_span(days)
+  expect choose(days, 11).kept_span == temperature_span(days)
 }
 
 test "a sloped line goes by the days that are kept, and runs on through the rest" {
@@ -283,7 +283,7 @@ test "days are set aside until a line isn't refused, and only the first refusal 
   fit = choose(usual + days_of([-5.0], _ => 9000.0), 10)
   expect fit.refused?.shape == :heating
   expect fit.line.bends() == [Bend { kind: :heating, temperature: 15.0 }]
-  expect -5.0 < fit.kept.low and fit.kept.high == 22.0
+  expect -5.0 < fit.kept_span.low and fit.kept_span.high == 22.0
 }
 
 test "days set aside still count on a bend's side" {

@@ -1,5 +1,5 @@
-// Finds the closest line of each shape. Once its bends are placed, a line is an ordinary regression
-// on degrees below and above them, so this tries every tenth of a degree and keeps the best.
+// Fits a line of each shape. Once its bends are placed, a line is an ordinary regression on
+// degrees below and above them, so this tries every tenth of a degree and keeps the best.
 import ./days { Day, mean_kwh, temperature_span }
 import ./line { Line, Ramp, Shape }
 import ./units { Temperature, as_float }
@@ -96,7 +96,7 @@ fn keep_better(edit best: Candidate?, offered: Candidate?) {
   best = candidate
 }
 
-fn Search.closest(self, shape: Shape) -> Line? {
+fn Search.fit_shape(self, shape: Shape) -> Line? {
   claim if result is some(line) { line.is_true_to_shape() }
 
   var best: Candidate? = none
@@ -117,10 +117,10 @@ fn Search.closest(self, shape: Shape) -> Line? {
   best?.line
 }
 
-// Returns the closest line of each shape that has one, simplest first. There's always a flat one.
-pub fn closest_lines(days: [Day]) -> List<Line> {
+// Returns the best line of each shape that has one, simplest first. There's always a flat one.
+pub fn fit_each_shape(days: [Day]) -> List<Line> {
   claim every line in result { line.is_true_to_shape() }
 
   search = Search(days)
-  Shape.all.filter_map(shape => search.closest(shape))
+  Shape.all.filter_map(shape => search.fit_shape(shape))
 }

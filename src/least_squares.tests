@@ -1,8 +1,8 @@
 import ./homes { Home, days_of, is_near, spread }
 import ./units { as_float }
 
-fn closest(shape: Shape, days: [Day]) -> Line {
-  closest_lines(days).first_where(line => line.shape == shape) else panic("no {shape} line")
+fn best_of_shape(shape: Shape, days: [Day]) -> Line {
+  fit_each_shape(days).first_where(line => line.shape == shape) else panic("no {shape} line")
 }
 
 test "a home's own line is recovered exactly" {
@@ -12,7 +12,7 @@ test "a home's own line is recovered exactly" {
     (Shape.cooling, Home { cooling: 3.0 }),
     (Shape.heating_and_cooling, Home { heating: 2.0, cooling: 3.0 }),
   )
-  line = closest(shape, home.exact_days(spread(-5.0, 30.0, 50)))
+  line = best_of_shape(shape, home.exact_days(spread(-5.0, 30.0, 50)))
   expect is_near(line.base, 10.0)
   expect is_near(line.heating?.slope else 0.0, home.heating)
   expect is_near(line.cooling?.slope else 0.0, home.cooling)
@@ -21,12 +21,12 @@ test "a home's own line is recovered exactly" {
 }
 
 test "days that all have one temperature only have a flat line" {
-  expect closest_lines(Home {}.exact_days([4.0, 4.0, 4.0])) == [Line { shape: :flat, base: 10.0 }]
+  expect fit_each_shape(Home {}.exact_days([4.0, 4.0, 4.0])) == [Line { shape: :flat, base: 10.0 }]
 }
 
 test "a hump has no line with two ramps" {
   hump = days_of(spread(0.0, 20.0, 21), temperature => 30.0 - (as_float(temperature) - 10.0).abs())
-  expect closest_lines(hump).all(line => line.heating is none or line.cooling is none)
+  expect fit_each_shape(hump).all(line => line.heating is none or line.cooling is none)
 }
 
 // A slow model. It knows no formula for two slopes, and finds them by improving one number at a
@@ -57,8 +57,8 @@ test "no other pair of bends is closer" (noise: [u8; 9]) {
   for at, extra in noise { days[at].kwh += F64(extra) }
 
   least = min(
-    closest(:changeover, days).squared_error(days),
-    closest(:heating_and_cooling, days).squared_error(days),
+    best_of_shape(:changeover, days).squared_error(days),
+    best_of_shape(:heating_and_cooling, days).squared_error(days),
   )
   for heat in 1..8 {
     for cool in heat..8 {
@@ -75,7 +75,7 @@ test "no ramp falls, whatever the days" (energies: [u8; 9]) {
   // A steep trend, either way, tempts one of two ramps to fall.
   trend = each(-100.0, 0.0, 100.0)
   for at, kwh in energies { days[at].kwh = 800.0 + trend * F64(at) + F64(kwh) }
-  for line in closest_lines(days) {
+  for line in fit_each_shape(days) {
     if line.heating is some(ramp) { expect ramp.slope > 0.0 }
     if line.cooling is some(ramp) { expect ramp.slope > 0.0 }
   }

@@ -8,7 +8,7 @@ import ./units { Temperature, as_float }
 // Returns the days that the margin goes by. The line misses a day that was set aside, but that only
 // matters if the day stands for some of the shared weather.
 fn counted_days(signature: Signature, weather: [Temperature], reach: Temperature) -> List<Day> {
-  (days, kept, shared) = (signature.period.days, signature.fit.kept, Set.of(weather))
+  (days, kept, shared) = (signature.period.days, signature.fit.kept_span, Set.of(weather))
   core = days.filter(day => kept.has(day.temperature) or shared.has(day.temperature))
 
   // The period may only have seen a temperature by way of a day that's just beyond it.
@@ -34,14 +34,14 @@ fn counted_part(
 
   // Every day that's fitted or compared counts.
   claim every day in signature.period.days {
-    if signature.fit.kept.has(day.temperature) or weather.has(day.temperature) {
+    if signature.fit.kept_span.has(day.temperature) or weather.has(day.temperature) {
       any counted in result.period.days { identical(counted, day) }
     }
   }
 
   // None does that's set aside and far from the shared weather.
   claim every day in result.period.days {
-    signature.fit.kept.has(day.temperature)
+    signature.fit.kept_span.has(day.temperature)
       or weather.has(day.temperature)
       or any temperature in weather {
         (day.temperature.units - temperature.units).abs() <= reach.units

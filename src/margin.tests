@@ -117,7 +117,7 @@ test "the margin covers the larger of the misfit and the closest lines' saving" 
 fn signature_without(hot: [Temperature]) -> Signature {
   var signature = signature_of(Home {}.exact_days(List.filled(20, 5.0)) + days_of(hot, as_float))
   signature.fit.line = Line { shape: :flat, base: 10.0 }
-  signature.fit.kept = Span { low: 5.0, high: 5.0 }
+  signature.fit.kept_span = Span { low: 5.0, high: 5.0 }
   signature
 }
 
@@ -129,7 +129,7 @@ fn margin_of(signature: Signature, weather: [Temperature]) -> F64 {
 test "days set aside count like any others, if they're all in the shared weather" {
   weather: List<Temperature> = [5.0, 5.0, 30.0, 40.0]
   var whole = signature_without([30.0, 40.0])
-  whole.fit.kept.high = 40.0
+  whole.fit.kept_span.high = 40.0
   expect margin_of(signature_without([30.0, 40.0]), weather) == margin_of(whole, weather)
   expect margin_of(whole, weather) > (20.0 + 30.0) / 4.0
 }
@@ -147,7 +147,7 @@ test "a day set aside just beyond the shared weather doesn't count, if others sa
 test "a day set aside counts if it's within reach of shared weather that no other day saw" {
   weather: List<Temperature> = [5.0, 5.0, 5.0, 29.0]
   var whole = signature_without([30.0])
-  whole.fit.kept.high = 30.0
+  whole.fit.kept_span.high = 30.0
   expect margin_of(signature_without([30.0, 30.1]), weather) == margin_of(whole, weather)
 }
 

@@ -254,7 +254,7 @@ test "a few extreme days that the other period never saw count as if they'd been
   whole = usual[..at] + home.exact_days(spell.first_items(few)) + usual[at..]
 
   // A lone day doesn't pin its bend, so noise may put a shared day on the refused ramp too.
-  kept = signature_of(whole).fit.kept
+  kept = signature_of(whole).fit.kept_span
   if few == 1 and not season.all(temperature => kept.has(temperature)) { return }
 
   if is_before {
@@ -273,7 +273,7 @@ test "milder weather saves nothing where it was only seen by a day that's set as
   home = Home { heating: 3.0, cooling: 3.0 }
   mild = spread(15.0, 28.0, 66)
   after = home.exact_days(mild + [coldest])
-  expect not signature_of(after).fit.kept.has(coldest)
+  expect not signature_of(after).fit.kept_span.has(coldest)
   expect estimate_of(home.exact_days(cold + mild), after)?.is_clear() == false
 }
 
