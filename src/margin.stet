@@ -1,46 +1,49 @@
 // How far off a line's mean energy may be, over some weather. The margin aims at 95% confidence.
-import ./days { Day, Period, temperature_span }
-import ./fit { Fit, MinDays, Signature }
+import ./days { Day }
+import ./fit { MinDays, Signature }
 import ./line { Bend, Line }
-import ./overlap { has_seen }
-import ./units { Temperature, as_float }
+import ./overlap { has_seen, is_within_reach }
+import ./units { Span, Temperature, as_float }
 
-// Returns the days that the margin goes by. The line misses a day that was set aside, but that only
-// matters if the day stands for some of the shared weather.
+fn is_fitted_or_compared(day: Day, kept_span: Span, shared: Set<Temperature>) -> Bool {
+  kept_span.has(day.temperature) or shared.has(day.temperature)
+}
+
+// The line misses a day that was set aside, but that only matters if the day stands for some of the
+// shared weather.
 fn counted_days(signature: Signature, weather: [Temperature], reach: Temperature) -> List<Day> {
-  (days, kept, shared) = (signature.period.days, signature.fit.kept_span, Set.of(weather))
-  core = days.filter(day => kept.has(day.temperature) or shared.has(day.temperature))
+  (days, kept_span, shared) = (signature.period.days, signature.fit.kept_span, Set.of(weather))
+  core = days.filter(day => is_fitted_or_compared(day, kept_span, shared))
 
   // The period may only have seen a temperature by way of a day that's just beyond it.
   days.filter(day => {
-    kept.has(day.temperature) or shared.has(day.temperature) or shared.any(temperature => {
+    is_fitted_or_compared(day, kept_span, shared) or shared.any(temperature => {
       is_within_reach(day, temperature, reach) and not has_seen(core, temperature, reach)
     })
   })
 }
 
-fn is_within_reach(day: Day, temperature: Temperature, reach: Temperature) -> Bool {
-  temperature - reach <= day.temperature <= temperature + reach
-}
+// All that the margin knows of a period: its line, the days that count, and the line that has the
+// least error over those days.
+pub data Basis { line: Line, days: List<Day>, closest: Line }
 
-// Returns the same line, in a period that has only the counted days.
-fn counted_part(
+pub fn Basis.new(
   signature: Signature,
   weather: [Temperature],
   reach: Temperature,
   min_days: MinDays,
-) -> Signature {
-  claim identical(result.fit.line, signature.fit.line)
+) -> Basis {
+  claim identical(result.line, signature.fit.line)
 
   // Every day that's fitted or compared counts.
   claim every day in signature.period.days {
     if signature.fit.kept_span.has(day.temperature) or weather.has(day.temperature) {
-      any counted in result.period.days { identical(counted, day) }
+      any counted in result.days { identical(counted, day) }
     }
   }
 
   // None does that's set aside and far from the shared weather.
-  claim every day in result.period.days {
+  claim every day in result.days {
     signature.fit.kept_span.has(day.temperature)
       or weather.has(day.temperature)
       or any temperature in weather {
@@ -49,11 +52,9 @@ fn counted_part(
   }
 
   days = counted_days(signature, weather, reach)
-  if days.size == signature.period.days.size { return signature }
-  Signature {
-    period: Period { ..signature.period, days },
-    fit: Fit { ..signature.fit, closest: fit.closest_line(days, min_days) },
-  }
+  has_every_day = days.size == signature.period.days.size
+  closest = if has_every_day { signature.fit.closest } else { fit.closest_line(days, min_days) }
+  Basis { line: signature.fit.line, days, closest }
 }
 
 // Bends divide a line into straight stretches, which are numbered from the coldest.
@@ -119,8 +120,8 @@ fn student_t(freedom: F64) -> F64 {
 }
 
 // The margin that comes from the days' scatter around the line.
-fn scatter(signature: Signature, weather: [Temperature]) -> F64 {
-  (line, days) = (signature.fit.line, signature.period.days)
+fn scatter(basis: Basis, weather: [Temperature]) -> F64 {
+  (line, days) = (basis.line, basis.days)
   repetition = days_per_independent_day(line, days)
   freedom = max(F64(days.size) / repetition - F64(line.shape.parameters), 1.0)
   student_t(freedom) * (repetition * variance_if_independent(line, days, weather)).sqrt()
@@ -133,14 +134,14 @@ fn fitted_mean(line: Line, weather: [Temperature]) -> F64 {
 
 // A bend that was refused, or too slight to earn its place, may be real. This is how much it would
 // move the mean.
-fn shape_doubt(signature: Signature, weather: [Temperature]) -> F64 {
-  fitted_mean(signature.fit.closest, weather) - fitted_mean(signature.fit.line, weather)
+fn shape_doubt(basis: Basis, weather: [Temperature]) -> F64 {
+  fitted_mean(basis.closest, weather) - fitted_mean(basis.line, weather)
 }
 
 // A home may curve in a way that no shape follows, and days outside the weather pull the line too.
 // This is how much the mean would move if each temperature went by the days within `reach` of it.
-fn misfit(signature: Signature, weather: [Temperature], reach: Temperature) -> F64 {
-  (line, days) = (signature.fit.line, signature.period.days)
+fn misfit(basis: Basis, weather: [Temperature], reach: Temperature) -> F64 {
+  (line, days) = (basis.line, basis.days)
   var total = 0.0
   for temperature, alike in weather.group_by(temperature => temperature) {
     nearby = days.filter(day => is_within_reach(day, temperature, reach))
@@ -151,9 +152,10 @@ fn misfit(signature: Signature, weather: [Temperature], reach: Temperature) -> F
   total / F64(weather.size)
 }
 
-fn of_difference(
-  before: Signature,
-  after: Signature,
+// Returns the margin on the difference between the two lines' means.
+pub fn of_difference(
+  before: Basis,
+  after: Basis,
   weather: [Temperature],
   reach: Temperature,
 ) -> F64 {
@@ -161,33 +163,4 @@ fn of_difference(
   by_shape = shape_doubt(before, weather) - shape_doubt(after, weather)
   by_days = misfit(before, weather, reach) - misfit(after, weather, reach)
   scatter(before, weather).hypot(scatter(after, weather)) + max(by_shape.abs(), by_days.abs())
-}
-
-// A difference that would print as 0.0 isn't a finding, however small its margin is.
-pub fn is_clear(difference: F64, margin: F64) -> Bool { difference.abs() > max(margin, 0.05) }
-
-fn saving_over(weather: [Temperature], before: Signature, after: Signature) -> F64 {
-  before.fit.line.mean_kwh(weather) - after.fit.line.mean_kwh(weather)
-}
-
-// Returns the margin on the difference between the two lines' means.
-pub fn of_saving(
-  before: Signature,
-  after: Signature,
-  weather: [Temperature],
-  reach: Temperature,
-  min_days: MinDays,
-) -> F64 {
-  earlier = counted_part(before, weather, reach, min_days)
-  later = counted_part(after, weather, reach, min_days)
-  margin = of_difference(earlier, later, weather, reach)
-  saving = saving_over(weather, before, after)
-  if not is_clear(saving, margin) { return margin }
-
-  // A far day that's set aside can stretch the weather beyond a period's counted days, where its
-  // line is only a guess. If the change rests on that guess, the interval has to reach zero.
-  spans = [temperature_span(earlier.period.days), temperature_span(later.period.days)]
-  known = weather.filter(temperature => spans.all(span => span.has(temperature)))
-  is_shown = not known.is_empty() and is_clear(saving_over(known, before, after), margin)
-  if is_shown { margin } else { saving.abs() }
 }

@@ -1,6 +1,11 @@
 import ./homes { Home, days_of, is_near, nth_date, scattered_days, signature_of, spread }
 import ./line { Ramp }
-import ./units { Span }
+
+// Every day counts.
+fn basis_of(days: [Day]) -> Basis {
+  chosen = signature_of(days).fit
+  Basis { line: chosen.line, days, closest: chosen.closest }
+}
 
 test "Student's t matches the tables" {
   (freedom, expected) = each((3.0, 3.182), (10.0, 2.228), (30.0, 2.042), (1000.0, 1.962))
@@ -18,7 +23,7 @@ fn wavering_days(run: Int) -> List<Day> {
 }
 
 test "independent days get the textbook margin of a mean" {
-  expect is_near(scatter(signature_of(wavering_days(1)), [5.0]), 1.984 / 98.0.sqrt(), 0.001)
+  expect is_near(scatter(basis_of(wavering_days(1)), [5.0]), 1.984 / 98.0.sqrt(), 0.001)
 }
 
 test "days that repeat each other count for less" {
@@ -30,14 +35,14 @@ test "days that repeat each other count for less" {
 test "the edge of the data is less sure than its middle" {
   var days = wavering_days(1)
   for at, temperature in spread(0.0, 9.9, 100) { days[at].temperature = temperature }
-  signature = signature_of(days)
-  expect is_near(scatter(signature, [0.0]) / scatter(signature, [5.0]), 2.0, 0.05)
+  basis = basis_of(days)
+  expect is_near(scatter(basis, [0.0]) / scatter(basis, [5.0]), 2.0, 0.05)
 }
 
 test "repetition widens the margin, and leaves fewer degrees of freedom" {
   // The 100 days are worth 10.5, and Student's t for 9.5 degrees of freedom is 2.244.
   expected = 2.244 * (1.81 / 0.19 / 98.0).sqrt()
-  expect is_near(scatter(signature_of(wavering_days(10)), [5.0]), expected, 0.001)
+  expect is_near(scatter(basis_of(wavering_days(10)), [5.0]), expected, 0.001)
 }
 
 test "days with an excluded one between them are still neighbors" {
@@ -53,27 +58,23 @@ test "each side of a bend has its own scatter, and counts by its share of the we
     days[at].kwh += (-1.0).powi(at) * if at < 6 { 4.0 } else { 1.0 }
   }
 
-  var signature = signature_of(days)
-  signature.fit.line = Line {
-    shape: :heating,
-    base: 10.0,
-    heating: Ramp { start: 15.0, slope: 2.0 },
-  }
+  var basis = basis_of(days)
+  basis.line = Line { shape: :heating, base: 10.0, heating: Ramp { start: 15.0, slope: 2.0 } }
 
   // Three parameters leave 9 degrees of freedom, for which Student's t is 2.262.
   variance = 0.75.powi(2) * 16.0 / 4.0 + 0.25.powi(2) * 1.0 / 4.0
-  expect is_near(scatter(signature, [5.0, 5.0, 5.0, 20.0]), 2.262 * variance.sqrt(), 0.001)
+  expect is_near(scatter(basis, [5.0, 5.0, 5.0, 20.0]), 2.262 * variance.sqrt(), 0.001)
 }
 
 test "both periods' scatter goes into the margin" {
-  (steady, erratic) = (signature_of(wavering_days(1)), signature_of(scattered_days(10.0)))
+  (steady, erratic) = (basis_of(wavering_days(1)), basis_of(scattered_days(10.0)))
   expected = (1.984.powi(2) / 98.0 + 2.023.powi(2) * 16.0 / 38.0).sqrt()
-  expect is_near(of_saving(steady, erratic, [5.0], 1.0, 10), expected, 0.001)
-  expect is_near(of_saving(erratic, steady, [5.0], 1.0, 10), expected, 0.001)
+  expect is_near(of_difference(steady, erratic, [5.0], 1.0), expected, 0.001)
+  expect is_near(of_difference(erratic, steady, [5.0], 1.0), expected, 0.001)
 }
 
 test "the margin covers the saving that the closest lines would have given" {
-  var before = signature_of(Home {}.exact_days(List.filled(20, 5.0)))
+  var before = basis_of(Home {}.exact_days(List.filled(20, 5.0)))
   var after = copy before
   (earlier, later, expected) = each(
     (12.0, 10.0, 2.0),
@@ -82,34 +83,34 @@ test "the margin covers the saving that the closest lines would have given" {
     (12.0, 12.0, 0.0),
     (-1.0, 10.0, 11.0),
   )
-  before.fit.closest.base = earlier
-  after.fit.closest.base = later
-  expect is_near(of_saving(before, after, [5.0], 1.0, 10), expected)
+  before.closest.base = earlier
+  after.closest.base = later
+  expect is_near(of_difference(before, after, [5.0], 1.0), expected)
 }
 
 // Its flat line is at 10 kWh, though the days at 0 and 1 °C average 13.
-fn humped_signature() -> Signature {
+fn humped_basis() -> Basis {
   var days = Home {}.exact_days([0.0, 1.0, 1.1, 5.0])
   for at, kwh in [14.0, 12.0, 7.0, 7.0] { days[at].kwh = kwh }
-  signature_of(days)
+  basis_of(days)
 }
 
 test "a line's misfit comes from the days within reach, for each day of the weather" {
-  expect is_near(misfit(humped_signature(), [0.0], 1.0), 3.0)
-  expect is_near(misfit(humped_signature(), [0.0], 1.8), 1.0)
-  expect is_near(misfit(humped_signature(), [0.0, 0.0, 0.0, 5.0], 1.0), (3.0 * 3.0 - 3.0) / 4.0)
+  expect is_near(misfit(humped_basis(), [0.0], 1.0), 3.0)
+  expect is_near(misfit(humped_basis(), [0.0], 1.8), 1.0)
+  expect is_near(misfit(humped_basis(), [0.0, 0.0, 0.0, 5.0], 1.0), (3.0 * 3.0 - 3.0) / 4.0)
 }
 
 test "the margin covers the larger of the misfit and the closest lines' saving" {
-  var exact = signature_of(Home {}.exact_days([0.0, 0.0, 0.0]))
+  var exact = basis_of(Home {}.exact_days([0.0, 0.0, 0.0]))
   (closest, expected) = each((10.0, 3.0), (12.0, 3.0), (14.0, 4.0))
-  exact.fit.closest.base = closest
-  humped = humped_signature()
-  expect is_near(of_saving(humped, exact, [0.0], 1.0, 10), scatter(humped, [0.0]) + expected)
-  expect is_near(of_saving(exact, humped, [0.0], 1.0, 10), scatter(humped, [0.0]) + expected)
+  exact.closest.base = closest
+  humped = humped_basis()
+  expect is_near(of_difference(humped, exact, [0.0], 1.0), scatter(humped, [0.0]) + expected)
+  expect is_near(of_difference(exact, humped, [0.0], 1.0), scatter(humped, [0.0]) + expected)
 
   // A misfit that both periods share doesn't move their difference.
-  expect is_near(of_saving(humped, humped, [0.0], 1.0, 10), 2.0.sqrt() * scatter(humped, [0.0]))
+  expect is_near(of_difference(humped, humped, [0.0], 1.0), 2.0.sqrt() * scatter(humped, [0.0]))
 }
 
 // Its flat line is at 10 kWh, through 20 days at 5 °C. The `hot` days are set aside, and each uses
@@ -123,7 +124,12 @@ fn signature_without(hot: [Temperature]) -> Signature {
 
 // The other period is exactly on its line, in all of the weather.
 fn margin_of(signature: Signature, weather: [Temperature]) -> F64 {
-  of_saving(signature, signature_of(Home {}.exact_days(weather)), weather, 1.0, 10)
+  of_difference(
+    Basis(signature, weather, 1.0, 10),
+    basis_of(Home {}.exact_days(weather)),
+    weather,
+    1.0,
+  )
 }
 
 test "days set aside count like any others, if they're all in the shared weather" {
@@ -156,13 +162,9 @@ test "a stretch that's left with too few days takes the whole period's scatter" 
   var days = Home { heating: 2.0 }.exact_days(List.filled(10, 20.0) + [5.0])
   for at in 0..10 { days[at].kwh += (-1.0).powi(at) }
 
-  var signature = signature_of(days)
-  signature.fit.line = Line {
-    shape: :heating,
-    base: 10.0,
-    heating: Ramp { start: 15.0, slope: 2.0 },
-  }
+  var basis = basis_of(days)
+  basis.line = Line { shape: :heating, base: 10.0, heating: Ramp { start: 15.0, slope: 2.0 } }
 
   // Three parameters leave 8 degrees of freedom, for which Student's t is 2.306.
-  expect is_near(scatter(signature, [5.0]), 2.306 * (10.0 / 9.0).sqrt(), 0.001)
+  expect is_near(scatter(basis, [5.0]), 2.306 * (10.0 / 9.0).sqrt(), 0.001)
 }

@@ -21,10 +21,14 @@ pub spec fn days_seen_by(days: [Day], other: [Day], reach: Temperature) -> [Day]
   days.filter(day => saw(other, day.temperature, reach))
 }
 
+pub fn is_within_reach(day: Day, temperature: Temperature, reach: Temperature) -> Bool {
+  temperature - reach <= day.temperature <= temperature + reach
+}
+
 pub fn has_seen(days: [Day], temperature: Temperature, reach: Temperature) -> Bool {
   claim result == saw(days, temperature, reach)
 
-  days.any(day => temperature - reach <= day.temperature <= temperature + reach)
+  days.any(day => is_within_reach(day, temperature, reach))
     and days.any(day => day.temperature <= temperature)
     and days.any(day => day.temperature >= temperature)
 }

@@ -1,8 +1,8 @@
 // Compares the two periods by running the same days of weather through both lines.
-import ./days { Day }
+import ./days { Day, temperature_span }
 import ./fit { MinDays, Signature }
 import ./line { Line }
-import ./margin
+import ./margin { Basis }
 import ./overlap { Overlap, days_seen_by, saw, seen_by }
 import ./units { Temperature }
 
@@ -11,10 +11,11 @@ pub data Estimate { before: F64, after: F64, margin: F64 }
 
 pub fn Estimate.saving(self) -> F64 { @before - @after }
 
+// A difference that would print as 0.0 isn't a finding, however small its margin is.
 pub fn Estimate.is_clear(self) -> Bool {
   claim result == ((@before - @after).abs() > @margin and (@before - @after).abs() > 0.05)
 
-  margin.is_clear(@saving(), @margin)
+  @saving().abs() > max(@margin, 0.05)
 }
 
 // The energy saved since the change, which is negative if more was used, and the days added up.
@@ -35,18 +36,36 @@ pub data Comparison {
   total: Total?,
 }
 
-fn estimate_over(
+fn Estimate.new(before: Line, after: Line, weather: [Temperature], margin: F64) -> Estimate {
+  Estimate { before: before.mean_kwh(weather), after: after.mean_kwh(weather), margin }
+}
+
+// A far day that's set aside can stretch the weather beyond a period's counted days, where its line
+// is only a guess. A change rests on that guess if it isn't clear in the rest of the weather.
+fn rests_on_a_guess(before: Basis, after: Basis, weather: [Temperature], margin: F64) -> Bool {
+  spans = [temperature_span(before.days), temperature_span(after.days)]
+  known = weather.filter(temperature => spans.all(span => span.has(temperature)))
+  known.is_empty() or not Estimate(before.line, after.line, known, margin).is_clear()
+}
+
+pub fn estimate_over(
   weather: [Temperature],
   before: Signature,
   after: Signature,
   reach: Temperature,
   min_days: MinDays,
 ) -> Estimate {
-  Estimate {
-    before: before.fit.line.mean_kwh(weather),
-    after: after.fit.line.mean_kwh(weather),
-    margin: margin.of_saving(before, after, weather, reach, min_days),
+  earlier = Basis(before, weather, reach, min_days)
+  later = Basis(after, weather, reach, min_days)
+  width = margin.of_difference(earlier, later, weather, reach)
+  var estimate = Estimate(before.fit.line, after.fit.line, weather, width)
+
+  // Such a change isn't announced, so its interval is widened just to zero.
+  if estimate.is_clear() and rests_on_a_guess(earlier, later, weather, width) {
+    estimate.margin = estimate.saving().abs()
   }
+
+  estimate
 }
 
 // Outside the shared weather, Before's line is only a guess, so a day there adds nothing.
@@ -87,7 +106,7 @@ pub fn compare(
       and identical(estimate.after, after.fit.line.mean_kwh(result.weather))
       and identical(
         estimate.margin,
-        margin.of_saving(before, after, result.weather, reach, min_days),
+        estimate_over(result.weather, before, after, reach, min_days).margin,
       )
   }
 

@@ -4,7 +4,6 @@ import ./dates { Run }
 import ./days { EmptyPeriod, MissingHours, unskipped }
 import ./fit { MinDays, Signature, is_supported }
 import ./line { Bend }
-import ./margin
 import ./overlap { days_seen_by, has_seen, saw, seen_by }
 import ./readings { Readings }
 import ./savings { Comparison }
@@ -77,13 +76,13 @@ pub type Study {
   claim if @comparison.estimate is some(estimate) {
     identical(
       estimate.margin,
-      margin.of_saving(
+      savings.estimate_over(
+        @comparison.weather,
         @before,
         @after,
-        @comparison.weather,
         one_celsius_degree(@scale),
         @rules.min_days,
-      ),
+      ).margin,
     )
   }
 
