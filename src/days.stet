@@ -2,6 +2,10 @@
 part proofs/days
 
 import time
+import ./clock_changes {
+  full_day_lacks_nothing, has_enough_hours, hours_in_day, hours_lacking, is_fully_measured,
+  missing_hours,
+}
 import ./dates { Run }
 import ./readings { Reading }
 import ./units { Span, Temperature }
@@ -70,77 +74,6 @@ pub fn Period.filled_hours(self) -> Int { @days.sum(day => day.filled_hours) }
 // The file can't tell these from an outage that was logged as 0.
 pub fn Period.zero_days(self) -> Int { @days.count(day => day.kwh == 0.0) }
 
-fn has_measurement(readings: [Reading], hour: Int) -> Bool {
-  readings.any(reading => reading.hour == hour and reading.measurement is not none)
-}
-
-spec fn hours_unmeasured(readings: [Reading], until: Int) -> Int {
-  range_list(0, until).count(hour => {
-    every reading in readings { reading.hour != hour or reading.measurement is none }
-  })
-}
-
-// A day has 25 hours if its offsets show that the clocks went back, or else 23 if they went
-// forward.
-spec fn hours_in_day(readings: [Reading]) -> Int {
-  went_back = any early in readings {
-    any late in readings {
-      early.hour <= late.hour and early.offset_minutes - late.offset_minutes >= 60
-    }
-  }
-
-  went_forward = any early in readings {
-    any late in readings {
-      early.hour < late.hour and late.offset_minutes - early.offset_minutes >= 60
-    }
-  }
-
-  if went_back { 25 } else if went_forward { 23 } else { 24 }
-}
-
-spec fn hours_lacking(readings: [Reading]) -> Int {
-  skipped = if hours_in_day(readings) == 23 { 1 } else { 0 }
-  max(
-    max(hours_unmeasured(readings, 24) - skipped, 0),
-    hours_in_day(readings) - readings.count(reading => reading.measurement is not none),
-  )
-}
-
-fn clocks_went_back(readings: [Reading]) -> Bool {
-  readings.any(early => {
-    readings.any(
-      late => early.hour <= late.hour and early.offset_minutes - late.offset_minutes >= 60
-    )
-  })
-}
-
-fn clocks_went_forward(readings: [Reading]) -> Bool {
-  readings.any(early => {
-    readings.any(
-      late => early.hour < late.hour and late.offset_minutes - early.offset_minutes >= 60
-    )
-  })
-}
-
-fn day_length(readings: [Reading]) -> Int {
-  if clocks_went_back(readings) { 25 } else if clocks_went_forward(readings) { 23 } else { 24 }
-}
-
-// Each hour on the clock needs a measurement, except the one that's skipped in spring. So does the
-// one that's repeated in autumn.
-fn missing_hours(readings: [Reading]) -> Int {
-  claim result == hours_lacking(readings)
-
-  var missing = 0
-  for hour in 0..24 {
-    if not has_measurement(readings, hour) { missing += 1 }
-  }
-
-  length = day_length(readings)
-  if length == 23 and missing > 0 { missing -= 1 }
-  max(missing, length - readings.count(reading => reading.measurement is not none))
-}
-
 // A missing hour is taken to be like the day's others, so the energy is 24 times their mean.
 fn mean_day(date: time.Date, readings: [Reading], filled_hours: Int) -> Day {
   measured = readings.filter_map(reading => reading.measurement)
@@ -149,33 +82,6 @@ fn mean_day(date: time.Date, readings: [Reading], filled_hours: Int) -> Day {
     else panic("a complete day has a measurement")
   kwh = F64(measured.sum(hour => hour.kwh.units)) * 24.0 / F64(measured.size * 1_000_000)
   Day { date, temperature, kwh, filled_hours }
-}
-
-// The clocks jump over the hour `skipped`, or don't change if that's 24. The rest are measured.
-spec fn only_skips(skipped: Int, readings: [Reading]) -> Bool {
-  (every hour in 0..24 {
-    hour == skipped
-      or any reading in readings { reading.hour == hour and reading.measurement is not none }
-  })
-    and any first in readings {
-      every reading in readings {
-        reading.offset_minutes == first.offset_minutes + if reading.hour > skipped { 60 } else { 0 }
-      }
-    }
-}
-
-// An ordinary day, or the day of a clock change, with a measurement for each hour that passed. This
-// doesn't use `hours_in_day`, so that a slip there can't change both.
-spec fn is_fully_measured(readings: [Reading]) -> Bool {
-  only_skips(24, readings)
-    or (any skipped in 1..23 { only_skips(skipped, readings) })
-    or (hours_unmeasured(readings, 24) == 0
-      and readings.count(reading => reading.measurement is not none) >= 25)
-}
-
-spec fn has_enough_hours(readings: [Reading], max_missing: Int) -> Bool {
-  hours_lacking(readings) <= max_missing
-    and any reading in readings { reading.measurement is not none }
 }
 
 // Returns the day that one date's readings make, unless too many of its hours are missing.

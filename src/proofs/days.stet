@@ -29,46 +29,3 @@ proof fn order_is_ignored(days: [Day], reordered: [Day], hours: [Reading], max_m
   require are_complete_days(days, hours, max_missing), is_permutation(days, reordered)
   claim are_complete_days(reordered, hours, max_missing)
 }
-
-// Each hour on the clock is either unmeasured, or has a measured row of its own.
-proof fn measured_hours_have_rows(readings: [Reading], until: Int) {
-  require until >= 0
-  decreases until
-  claim hours_unmeasured(readings, until)
-      + readings.count(reading => reading.hour < until and reading.measurement is not none)
-    >= until
-
-  if until > 0 { measured_hours_have_rows(readings, until - 1) }
-}
-
-proof fn skipped_hour_is_not_lacking(skipped: Int, readings: [Reading]) {
-  require only_skips(skipped, readings), 1 <= skipped < 23 or skipped == 24
-  claim hours_lacking(readings) == 0
-
-  measured_hours_have_rows(readings, 24)
-  count_same(
-    readings,
-    reading => reading.hour < 24 and reading.measurement is not none,
-    reading => reading.measurement is not none,
-  )
-  if skipped < 24 {
-    prove any reading in readings { reading.hour == 0 }
-    prove hours_in_day(readings) == 23
-    prove hours_unmeasured(readings, 24) <= 1
-  }
-}
-
-proof fn full_day_lacks_nothing(readings: [Reading]) {
-  require is_fully_measured(readings)
-  claim has_enough_hours(readings, 0)
-
-  if only_skips(24, readings) { skipped_hour_is_not_lacking(24, readings) }
-
-  // The same lemma covers a spring day. An autumn day needs none.
-  prove every skipped in 1..23 {
-    if only_skips(skipped, readings) { hours_lacking(readings) == 0 }
-  } by {
-    // The one unmeasured hour is the one that the clocks jumped over.
-    if only_skips(skipped, readings) { skipped_hour_is_not_lacking(skipped, readings) }
-  }
-}
