@@ -2,9 +2,10 @@
 part proofs/day_table
 
 import time
-import ./days { Day, Period, Side }
+import ./days { Day }
 import ./fit { Signature }
 import ./odd { odd_days }
+import ./periods { Period, Side }
 import ./study { Study }
 import ./units { Temperature }
 

@@ -1,7 +1,8 @@
 // Chooses a period's line: the simplest adequate one, of those whose bends the days support.
-import ./days { Day, Period, mean_kwh, temperature_span }
+import ./days { Day, mean_kwh, temperature_span }
 import ./least_squares
 import ./line { Line }
+import ./periods { Period }
 import ./units { Span, Temperature }
 
 // Two days always lie on a line, so it takes a third to say anything.

@@ -1,9 +1,10 @@
 // Made-up homes whose true lines are known, for the other modules' tests.
 import random
 import time
-import ./days { Day, Period }
+import ./days { Day }
 import ./fit { MinDays, Signature }
 import ./logs { log_of, rows_of }
+import ./periods { Period }
 import ./readings
 import ./study { Rules, Study }
 import ./units { Scale, Temperature, as_float }

@@ -9,8 +9,10 @@ import ./dates
 import ./day_table
 import ./days
 import ./fit
+import ./periods
 import ./readings
 import ./report
+import ./skipping
 import ./study { Rules, Study }
 
 // Finds where a home's heating and cooling begin, and whether a change saved energy.
@@ -42,7 +44,7 @@ fn read_hours(file: cli.File) -> readings.Readings {
   }
 }
 
-fn empty_message(period: days.EmptyPeriod, change: time.Date) -> Text {
+fn empty_message(period: periods.EmptyPeriod, change: time.Date) -> Text {
   message = "there's no complete day {period.side.name} the change on {change}"
   if period.skipped_days == 0 { return message }
   "{message}, with {report.day_count(period.skipped_days)} skipped"
@@ -66,8 +68,8 @@ fn read_study(options: Options) -> Study {
 
   Study(input, rules) catch e {
     match e {
-      days.EmptyPeriod(period) => fail Failure.bad_data(empty_message(period, options.change))
-      days.StraySkip(stray) =>
+      periods.EmptyPeriod(period) => fail Failure.bad_data(empty_message(period, options.change))
+      skipping.StraySkip(stray) =>
         fail Failure.bad_option("--skip {stray.skip} is outside the file's dates, {stray.file}")
     }
   }

@@ -1,12 +1,14 @@
 // All that the report, the chart and the table show. Each reads it here, so they can't disagree.
 import time
 import ./dates { Run }
-import ./days { EmptyPeriod, MissingHours, unskipped }
+import ./days { MissingHours }
 import ./fit { MinDays, Signature, is_supported }
 import ./line { Bend }
 import ./overlap { days_seen_by, has_seen, saw, seen_by }
+import ./periods { EmptyPeriod }
 import ./readings { Readings }
 import ./savings { Comparison }
+import ./skipping { unskipped }
 import ./units { Scale, Temperature }
 
 pub data Rules {
@@ -123,7 +125,7 @@ pub fn Study.new(readings: Readings, rules: Rules) -> Study {
 
   // No row of a skipped date goes into any day's energy or temperature.
   claim if succeeds {
-    days.are_formed_from(
+    periods.are_formed_from(
       result.before.period.days,
       result.after.period.days,
       unskipped(readings.hours, rules.skips),
@@ -134,7 +136,7 @@ pub fn Study.new(readings: Readings, rules: Rules) -> Study {
 
   // Skipped or not, the file's first and last dates are the periods' outer ends.
   claim if succeeds {
-    days.is_extent(result.before.period.first, result.after.period.last, readings.hours)
+    periods.is_extent(result.before.period.first, result.after.period.last, readings.hours)
   }
 
   // A side is only empty if it has no complete date that isn't skipped.
@@ -148,7 +150,7 @@ pub fn Study.new(readings: Readings, rules: Rules) -> Study {
     }
   }
 
-  (earlier, later) = days.split(readings.hours, rules.change, rules.max_missing, rules.skips)
+  (earlier, later) = periods.split(readings.hours, rules.change, rules.max_missing, rules.skips)
   before = Signature(earlier, rules.min_days)
   after = Signature(later, rules.min_days)
   comparison = savings.compare(before, after, readings.scale.reach, rules.min_days)

@@ -1,5 +1,5 @@
 // Lemmas for the claims about which days are used, and how many are left out.
-part of days
+part of periods
 
 // No date is used twice, skipped twice or both, so each one in the range is in exactly one count.
 proof fn each_date_counts_once(days: [Day], skipped: [time.Date], first: Int, last: Int) {

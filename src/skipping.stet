@@ -1,0 +1,25 @@
+// The dates that `--skip` leaves out.
+import time
+import ./dates { Run }
+import ./readings { Reading }
+
+pub spec fn is_skipped(date: time.Date, skips: [Run]) -> Bool {
+  any skip in skips { skip.first <= date <= skip.last }
+}
+
+pub spec fn unskipped(hours: [Reading], skips: [Run]) -> [Reading] {
+  hours.filter(reading => not is_skipped(reading.date, skips))
+}
+
+pub fn skipped_dates(file: Run, skips: [Run]) -> List<time.Date> {
+  claim every date: time.Date {
+    result.has(date) == (file.first <= date <= file.last and is_skipped(date, skips))
+  }
+
+  claim result.all_distinct(date => date)
+
+  file.first.through(file.last).filter(date => skips.any(skip => skip.has(date)))
+}
+
+// A skip that's wholly outside the file's dates, which is probably in the wrong year.
+pub data StraySkip { skip: Run, file: Run }
