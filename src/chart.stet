@@ -202,7 +202,7 @@ fn bend_labels(frame: Frame, side: Side, study: Study) -> List<Html> {
 fn legend(side: Side, study: Study) -> List<Html> {
   period = side.signature(study).period
   (x, y) = (plot_left + 360.0 * F64(Int(side)), 102.0)
-  words = "{side.title}: {period.first} to {period.last}, {report.day_count(period.days.size)}"
+  words = "{side.title}: {period.dates.first} to {period.dates.last}, {report.day_count(period.days.size)}"
   [
     segment("fit {side.name}", x + 14.0, y - 4.0, x + 32.0, y - 4.0),
     side.marker("key", Point { x: x + 4.0, y: y - 4.0 }),

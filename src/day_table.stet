@@ -18,7 +18,7 @@ fn status_on(date: time.Date, used: Map<time.Date, Day>, skipped: Set<time.Date>
 }
 
 fn entries(period: Period) -> List<Entry> {
-  claim result.map(entry => entry.date) == period.first.through(period.last)
+  claim result.map(entry => entry.date) == period.dates.first.through(period.dates.last)
   claim if period.holds_its_days() {
     every entry in result {
       match entry.status {
@@ -40,7 +40,7 @@ fn entries(period: Period) -> List<Entry> {
 
   used = Map.of(period.days, day => (day.date, day))
   skipped = Set.of(period.skipped)
-  listed = period.first.through(period.last)
+  listed = period.dates.first.through(period.dates.last)
     .map(date => Entry { date, status: status_on(date, used, skipped) })
   proof if period.holds_its_days() { counts_agree(period, listed, listed.size) }
   listed

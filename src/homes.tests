@@ -1,6 +1,7 @@
 // Made-up homes whose true lines are known, for the other modules' tests.
 import random
 import time
+import ./dates { Run }
 import ./days { Day }
 import ./fit { MinDays, Signature }
 import ./logs { log_of, rows_of }
@@ -55,8 +56,8 @@ pub fn scattered_days(mean: F64) -> List<Day> {
 }
 
 pub fn signature_of(days: [Day]) -> Signature {
-  (first, last) = (days[0].date, days[days.size - 1].date)
-  Signature(Period { first, last, days, logged_dates: days.size }, 10)
+  dates = Run { first: days[0].date, last: days[days.size - 1].date }
+  Signature(Period { dates, days, logged: days.map(day => day.date) }, 10)
 }
 
 pub fn is_near(actual: F64, expected: F64, within: F64 = 1e-6) -> Bool {

@@ -5,19 +5,16 @@ import time
 import ./dates { Run }
 import ./days { Day, MissingHours, are_complete_days, complete_days, is_complete }
 import ./readings { Reading }
-import ./skipping { StraySkip, is_skipped, skipped_dates, unskipped }
+import ./skipping { StraySkip, is_skipped, refuse_strays, skipped_dates, unskipped, without_dates }
 
-// The days that are used from `first` to `last`, and the dates that are skipped, both in order.
-// `logged_dates` counts the dates that aren't skipped and have any row, complete or not.
+// Of its `dates`, these are the days that are used and the dates that are skipped, both in order.
+// `logged` has those that aren't skipped and have any row, complete or not.
 pub data Period {
-  first: time.Date,
-  last: time.Date,
+  dates: Run,
   days: List<Day>,
   skipped: List<time.Date> = [],
-  logged_dates: Int,
+  logged: List<time.Date>,
 }
-
-fn Period.length(self) -> Int { time.days_between(@first, @last) + 1 }
 
 // Counts the day numbers from `first` to `last` that are neither used nor skipped.
 spec fn other_dates(days: [Day], skipped: [time.Date], first: Int, last: Int) -> Int {
@@ -28,25 +25,26 @@ spec fn other_dates(days: [Day], skipped: [time.Date], first: Int, last: Int) ->
 }
 
 pub spec fn Period.holds_its_days(self) -> Bool {
-  @first <= @last
-    and @days.all_distinct(day => day.date)
+  @days.all_distinct(day => day.date)
     and @skipped.all_distinct(date => date)
-    and (every day in @days { @first <= day.date <= @last and not @skipped.has(day.date) })
-    and every date in @skipped { @first <= date <= @last }
+    and (every day in @days {
+      @dates.first <= day.date <= @dates.last and not @skipped.has(day.date)
+    })
+    and every date in @skipped { @dates.first <= date <= @dates.last }
 }
 
 pub fn Period.excluded_days(self) -> Int {
   claim if @holds_its_days() {
-    result == other_dates(@days, @skipped, @first.day_number(), @last.day_number())
+    result == other_dates(@days, @skipped, @dates.first.day_number(), @dates.last.day_number())
   } by {
-    each_date_counts_once(@days, @skipped, @first.day_number(), @last.day_number())
+    each_date_counts_once(@days, @skipped, @dates.first.day_number(), @dates.last.day_number())
   }
 
-  @length() - @days.size - @skipped.size
+  @dates.length() - @days.size - @skipped.size
 }
 
 // These are among the excluded days.
-pub fn Period.days_without_rows(self) -> Int { @length() - @logged_dates - @skipped.size }
+pub fn Period.days_without_rows(self) -> Int { @dates.length() - @logged.size - @skipped.size }
 
 pub fn Period.filled_hours(self) -> Int { @days.sum(day => day.filled_hours) }
 
@@ -68,7 +66,7 @@ pub spec fn are_formed_from(
 // `skipped` has exactly the period's dates that any of `skips` names.
 pub spec fn Period.obeys(self, skips: [Run]) -> Bool {
   every date: time.Date {
-    @skipped.has(date) == (@first <= date <= @last and is_skipped(date, skips))
+    @skipped.has(date) == (@dates.first <= date <= @dates.last and is_skipped(date, skips))
   }
 }
 
@@ -90,6 +88,77 @@ fn extent(hours: [Reading]) -> Run? {
 
 pub type Side = before | after
 pub data EmptyPeriod { side: Side, skipped_days: Int }
+
+fn Side.has(self, date: time.Date, change: time.Date) -> Bool {
+  match self {
+    :before => date < change
+    :after => date >= change
+  }
+}
+
+// Returns all of the file's dates as one period.
+fn whole_file(hours: [Reading], max_missing: MissingHours, skips: [Run]) -> Period {
+  claim if succeeds {
+    identical(result.days, complete_days(unskipped(hours, skips), max_missing))
+  }
+
+  claim if succeeds {
+    are_complete_days(result.days, unskipped(hours, skips), max_missing)
+  }
+
+  claim if succeeds { result.holds_its_days() and result.obeys(skips) }
+  claim if succeeds { is_extent(result.dates.first, result.dates.last, hours) }
+
+  file = extent(hours) else fail EmptyPeriod { side: :before, skipped_days: 0 }
+  refuse_strays(file, skips)
+  skipped = skipped_dates(file, skips)
+
+  // Nothing below reads a skipped date's rows. The rest are only copied if there's a skip.
+  rows: [Reading] = if skips.is_empty() { hours } else { without_dates(hours, skipped) }
+  proof leaves_unskipped_rows(hours, skipped, skips)
+  prove identical(rows, unskipped(hours, skips))
+  logged = Set.of(rows.map(reading => reading.date)).keys()
+  Period { dates: file, days: complete_days(rows, max_missing), skipped, logged }
+}
+
+fn eve_of(change: time.Date) -> time.Date {
+  claim time.days_between(result, change) == 1
+
+  proof time.date_round_trip_from_day(change.day_number() - 1)
+  change.plus_days(-1) else panic("there's a day before the change")
+}
+
+// Returns the part of the period that's on one side of the change, which needs a used day.
+fn Period.cut(self, side: Side, change: time.Date) -> Period {
+  proved require @holds_its_days()
+  claim succeeds == any day in @days { side.has(day.date, change) }
+  claim if succeeds and side is :before {
+    identical(result.days, @days.filter(day => day.date < change))
+      and result.dates.first == @dates.first
+      and time.days_between(result.dates.last, change) == 1
+  }
+
+  claim if succeeds and side is :after {
+    identical(result.days, @days.filter(day => day.date >= change))
+      and result.dates.first == change
+      and result.dates.last == @dates.last
+  }
+
+  claim if succeeds { result.holds_its_days() }
+
+  days = @days.filter(day => side.has(day.date, change))
+  skipped = @skipped.filter(date => side.has(date, change))
+  if days.is_empty() { fail EmptyPeriod { side, skipped_days: skipped.size } }
+
+  // A used day lies between the two ends, so the run can't be backward.
+  prove if side is :before { @dates.first < change } else { change <= @dates.last }
+  dates = match side {
+    :before => Run { first: @dates.first, last: eve_of(change) }
+    :after => Run { first: change, last: @dates.last }
+  }
+
+  Period { dates, days, skipped, logged: @logged.filter(date => side.has(date, change)) }
+}
 
 // Returns the periods before and after the change, whose own day belongs to the second.
 pub fn split(
@@ -118,8 +187,11 @@ pub fn split(
   claim if succeeds { result.0.obeys(skips) and result.1.obeys(skips) }
 
   // The periods meet, and no reading lies outside them, so no date escapes the count.
-  claim if succeeds { time.days_between(result.0.last, result.1.first) == 1 }
-  claim if succeeds { is_extent(result.0.first, result.1.last, hours) }
+  claim if succeeds {
+    time.days_between(result.0.dates.last, result.1.dates.first) == 1
+  }
+
+  claim if succeeds { is_extent(result.0.dates.first, result.1.dates.last, hours) }
 
   // A skip is refused exactly when all of the file is before it, or all of it is after.
   claim if not hours.is_empty() {
@@ -140,70 +212,7 @@ pub fn split(
     }
   }
 
-  file = extent(hours) else fail EmptyPeriod { side: :before, skipped_days: 0 }
-  if skips.first_where(skip => not skip.overlaps(file)) is some(skip) {
-    fail StraySkip { skip, file }
-  }
-
-  // Nothing below reads a skipped date's rows. The rest are only copied if there's a skip.
-  skipped = skipped_dates(file, skips)
-  skipped_set = Set.of(skipped)
-  kept: [Reading] = if skips.is_empty() {
-    hours
-  } else {
-    hours.filter(reading => not skipped_set.has(reading.date))
-  }
-
-  proof filter_same(
-    hours,
-    reading => not skipped_set.has(reading.date),
-    reading => not is_skipped(reading.date, skips),
-  )
-  prove if skips.is_empty() { identical(hours, unskipped(hours, skips)) }
-
-  prove identical(kept, unskipped(hours, skips))
-  days = complete_days(kept, max_missing)
-  before = days.filter(day => day.date < change)
-  after = days.filter(day => day.date >= change)
-  skipped_before = skipped.filter(date => date < change)
-  skipped_after = skipped.filter(date => date >= change)
-
-  // Each day goes to exactly one side.
-  proof permutation_partition(days, day => day.date < change, day => day.date >= change)
-  proof order_is_ignored(days, before + after, kept, max_missing)
-  if before.is_empty() {
-    fail EmptyPeriod { side: :before, skipped_days: skipped_before.size }
-  }
-
-  if after.is_empty() {
-    fail EmptyPeriod { side: :after, skipped_days: skipped_after.size }
-  }
-
-  (first, last) = (file.first, file.last)
-  eve = change.plus_days(-1) else panic("there's a day before the change")
-  proof time.date_round_trip_from_day(change.day_number() - 1)
-  prove time.days_between(eve, change) == 1
-  proof no_date_is_between(eve, change)
-  prove every reading in hours { first <= reading.date <= last }
-  prove every day in days { first <= day.date <= last }
-  prove every day in days { not skipped.has(day.date) }
-  proof sides_stay_distinct(skipped, change)
-  prove before.all_distinct(day => day.date)
-  prove after.all_distinct(day => day.date)
-  prove first <= before[0].date <= eve and change <= after[0].date <= last
-  prove every date: time.Date {
-    skipped_before.has(date) == (first <= date <= eve and is_skipped(date, skips))
-  }
-
-  prove every date: time.Date {
-    skipped_after.has(date) == (change <= date <= last and is_skipped(date, skips))
-  }
-
-  logged = Set.of(kept.map(reading => reading.date))
-  logged_before = logged.count(date => date < change)
-  logged_after = logged.size - logged_before
-  (
-    Period { first, last: eve, days: before, skipped: skipped_before, logged_dates: logged_before },
-    Period { first: change, last, days: after, skipped: skipped_after, logged_dates: logged_after },
-  )
+  whole = whole_file(hours, max_missing, skips)
+  proof halves_are_complete(whole.days, unskipped(hours, skips), change, max_missing)
+  (whole.cut(:before, change), whole.cut(:after, change))
 }

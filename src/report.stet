@@ -134,7 +134,7 @@ fn period_section(name: Str, signature: Signature, scale: Scale) -> Text {
   seen = "{day_count(period.days.size)} at {temperature_span(period.days).show(scale)}"
   error = (line.squared_error(period.days) / F64(period.days.size)).sqrt()
   facts = line_facts(line, scale) + ["a typical day is {tenths(error)} kWh off the line"]
-  section("{name}: {period.first} to {period.last}, {seen}", facts)
+  section("{name}: {period.dates.first} to {period.dates.last}, {seen}", facts)
 }
 
 // Describes a change in kWh a day, as in "3.2 kWh a day less (10.4%)".

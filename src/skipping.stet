@@ -23,3 +23,21 @@ pub fn skipped_dates(file: Run, skips: [Run]) -> List<time.Date> {
 
 // A skip that's wholly outside the file's dates, which is probably in the wrong year.
 pub data StraySkip { skip: Run, file: Run }
+
+pub fn refuse_strays(file: Run, skips: [Run]) {
+  if skips.first_where(skip => not skip.overlaps(file)) is some(skip) {
+    fail StraySkip { skip, file }
+  }
+}
+
+pub fn without_dates(hours: [Reading], skipped: [time.Date]) -> List<Reading> {
+  claim identical(result, hours.filter(reading => not skipped.has(reading.date)))
+
+  dates = Set.of(skipped)
+  proof filter_same(
+    hours,
+    reading => not dates.has(reading.date),
+    reading => not skipped.has(reading.date),
+  )
+  hours.filter(reading => not dates.has(reading.date))
+}

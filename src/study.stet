@@ -39,7 +39,7 @@ pub type Study {
 
   // The periods meet, and `excluded_days` counts exactly the dates that are neither used nor
   // skipped.
-  claim time.days_between(@before.period.last, @after.period.first) == 1
+  claim time.days_between(@before.period.dates.last, @after.period.dates.first) == 1
   claim @before.period.holds_its_days() and @after.period.holds_its_days()
 
   // The skipped dates are the ones that were asked for.
@@ -136,7 +136,9 @@ pub fn Study.new(readings: Readings, rules: Rules) -> Study {
 
   // Skipped or not, the file's first and last dates are the periods' outer ends.
   claim if succeeds {
-    periods.is_extent(result.before.period.first, result.after.period.last, readings.hours)
+    periods.is_extent(
+      result.before.period.dates.first, result.after.period.dates.last, readings.hours,
+    )
   }
 
   // A side is only empty if it has no complete date that isn't skipped.

@@ -5,7 +5,7 @@ part of day_table
 proof fn counts_agree(period: Period, listed: [Entry], size: Int) {
   require period.holds_its_days(), 0 <= size <= listed.size
   require every index, entry in listed {
-    entry.date.day_number() == period.first.day_number() + index
+    entry.date.day_number() == period.dates.first.day_number() + index
   }
 
   require every entry in listed {
@@ -15,9 +15,9 @@ proof fn counts_agree(period: Period, listed: [Entry], size: Int) {
 
   decreases size
   claim listed[..size].count(entry => entry.status is :used(_))
-    == period.days.count(day => day.date.day_number() < period.first.day_number() + size)
+    == period.days.count(day => day.date.day_number() < period.dates.first.day_number() + size)
   claim listed[..size].count(entry => entry.status is :skipped)
-    == period.skipped.count(date => date.day_number() < period.first.day_number() + size)
+    == period.skipped.count(date => date.day_number() < period.dates.first.day_number() + size)
   claim listed[..size].count(entry => entry.status is :excluded)
       + listed[..size].count(entry => entry.status is :skipped)
       + listed[..size].count(entry => entry.status is :used(_))

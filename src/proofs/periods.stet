@@ -14,18 +14,37 @@ proof fn each_date_counts_once(days: [Day], skipped: [time.Date], first: Int, la
   if first <= last { each_date_counts_once(days, skipped, first, last - 1) }
 }
 
-proof fn no_date_is_between(eve: time.Date, change: time.Date) {
-  require time.days_between(eve, change) == 1
-  claim every date: time.Date { (date < change) == (date <= eve) }
-}
-
-proof fn sides_stay_distinct(skipped: [time.Date], change: time.Date) {
-  require skipped.all_distinct(date => date)
-  claim skipped.filter(date => date < change).all_distinct(date => date)
-  claim skipped.filter(date => date >= change).all_distinct(date => date)
-}
-
 proof fn order_is_ignored(days: [Day], reordered: [Day], hours: [Reading], max_missing: Int) {
   require are_complete_days(days, hours, max_missing), is_permutation(days, reordered)
   claim are_complete_days(reordered, hours, max_missing)
+}
+
+// Each day goes to exactly one side.
+proof fn halves_are_complete(days: [Day], hours: [Reading], change: time.Date, max_missing: Int) {
+  require are_complete_days(days, hours, max_missing)
+  claim are_complete_days(
+    days.filter(day => day.date < change) + days.filter(day => day.date >= change),
+    hours,
+    max_missing,
+  )
+
+  permutation_partition(days, day => day.date < change, day => day.date >= change)
+  order_is_ignored(
+    days,
+    days.filter(day => day.date < change) + days.filter(day => day.date >= change),
+    hours,
+    max_missing,
+  )
+}
+
+proof fn leaves_unskipped_rows(hours: [Reading], skipped: [time.Date], skips: [Run]) {
+  require every reading in hours { skipped.has(reading.date) == is_skipped(reading.date, skips) }
+  claim identical(hours.filter(reading => not skipped.has(reading.date)), unskipped(hours, skips))
+  claim if skips.is_empty() { identical(hours, unskipped(hours, skips)) }
+
+  filter_same(
+    hours,
+    reading => not skipped.has(reading.date),
+    reading => not is_skipped(reading.date, skips),
+  )
 }
