@@ -7,10 +7,10 @@ import ./drawing {
   Point, circle, diamond, fitted_text, polygon, polyline, rectangle, ring, segment, text,
   upward_text,
 }
-import ./fit { Signature }
 import ./line { Line }
 import ./odd { odd_days }
 import ./panel
+import ./periods { Side }
 import ./report
 import ./study { Study }
 import ./units { Span, Temperature, as_float }
@@ -30,25 +30,18 @@ const note_indent = 16.0
 const note_char_width = 7.2  // A list of dates has about this mean, in a wide fallback font.
 const label_char_width = 6.4
 
-// A period's name is also its class in the style sheet. Each has a lane of its own above the plot,
-// so that their labels don't collide when their bends are close.
-table Side | title: Str | lane: F64 {
-  before   | "Before"   | 137.0
-  after    | "After"    | 159.0
-}
-
-fn Side.signature(self, study: Study) -> read Signature {
-  match self {
-    :before => study.before
-    :after => study.after
-  }
+// Each period has a lane of its own above the plot, so that their labels don't collide when their
+// bends are close.
+table lane(side: Side) -> F64 {
+  :before => 137.0
+  :after  => 159.0
 }
 
 // The periods differ in shape as well as color, for print and for color-blind readers.
-fn Side.marker(self, class: Str, center: Point) -> Html {
-  match self {
-    :before => circle("{class} before", center, 3.0)
-    :after => diamond("{class} after", center, 3.8)
+fn marker(side: Side, class: Str, center: Point) -> Html {
+  match side {
+    :before => circle("{class} {side.name}", center, 3.0)
+    :after => diamond("{class} {side.name}", center, 3.8)
   }
 }
 
@@ -58,7 +51,7 @@ fn Frame.new(study: Study) -> Frame {
   // Energy is drawn from zero, so that a small saving doesn't look large.
   var most = 0.0
   for side in Side.all {
-    signature = side.signature(study)
+    signature = study.signature(side)
     for day in signature.period.days {
       most = max(most, max(day.kwh, signature.fit.line.kwh_at(day.temperature)))
     }
@@ -134,29 +127,29 @@ fn axes(frame: Frame, study: Study) -> List<Html> {
 }
 
 fn scatter(frame: Frame, side: Side, study: Study) -> List<Html> {
-  side.signature(study).period.days
-    .map(day => side.marker("day", frame.point(day.temperature, day.kwh)))
+  study.signature(side).period.days
+    .map(day => marker(side, "day", frame.point(day.temperature, day.kwh)))
 }
 
 fn odd_rings(frame: Frame, side: Side, study: Study) -> List<Html> {
-  odd_days(side.signature(study))
+  odd_days(study.signature(side))
     .map(day => ring("odd {side.name}", frame.point(day.temperature, day.kwh)))
 }
 
 // A line stops where its own period's days do.
 fn fitted_line(frame: Frame, side: Side, study: Study) -> List<Html> {
-  signature = side.signature(study)
+  signature = study.signature(side)
   path = frame.path(signature.fit.line, temperature_span(signature.period.days))
   [polyline("halo", path), polyline("fit {side.name}", path)]
 }
 
 // Marks each bend, and joins it to its lane.
 fn bend_marks(frame: Frame, side: Side, study: Study) -> List<Html> {
-  line = side.signature(study).fit.line
+  line = study.signature(side).fit.line
   var parts = List<Html>()
   for bend in line.bends() {
     corner = frame.point(bend.temperature, line.kwh_at(bend.temperature))
-    parts.push(segment("leader {side.name}", corner.x, side.lane - 11.0, corner.x, corner.y))
+    parts.push(segment("leader {side.name}", corner.x, lane(side) - 11.0, corner.x, corner.y))
     parts.push(circle("bend {side.name}", corner, 4.5))
   }
 
@@ -169,7 +162,7 @@ data Label { words: Text, left: F64, width: F64 }
 // right where it would leave the page, or run into the one before.
 fn place_labels(frame: Frame, side: Side, study: Study) -> List<Label> {
   var labels = List<Label>(), free = page_margin
-  for bend in side.signature(study).fit.line.bends() {
+  for bend in study.signature(side).fit.line.bends() {
     words = "{side.title}: {report.bend_label(bend, study.scale)}"
     label_width = label_char_width * F64(words.char_count())
     x = frame.x_of(bend.temperature)
@@ -182,30 +175,30 @@ fn place_labels(frame: Frame, side: Side, study: Study) -> List<Label> {
 }
 
 fn bend_labels(frame: Frame, side: Side, study: Study) -> List<Html> {
-  line = side.signature(study).fit.line
+  line = study.signature(side).fit.line
   if line.bends().is_empty() {
     return [
-      text("label {side.name}", plot_left, side.lane, "{side.title}: {line.shape.description}"),
+      text("label {side.name}", plot_left, lane(side), "{side.title}: {line.shape.description}"),
     ]
   }
 
   var parts = List<Html>()
   for label in place_labels(frame, side, study) {
     // This hides any leader that passes behind the words.
-    parts.push(rectangle("blank", label.left, side.lane - 12.0, label.width, 16.0))
-    parts.push(fitted_text("label {side.name}", label.left, side.lane, label.width, label.words))
+    parts.push(rectangle("blank", label.left, lane(side) - 12.0, label.width, 16.0))
+    parts.push(fitted_text("label {side.name}", label.left, lane(side), label.width, label.words))
   }
 
   parts
 }
 
 fn legend(side: Side, study: Study) -> List<Html> {
-  period = side.signature(study).period
+  period = study.signature(side).period
   (x, y) = (plot_left + 360.0 * F64(Int(side)), 102.0)
   words = "{side.title}: {period.dates.first} to {period.dates.last}, {report.day_count(period.days.size)}"
   [
     segment("fit {side.name}", x + 14.0, y - 4.0, x + 32.0, y - 4.0),
-    side.marker("key", Point { x: x + 4.0, y: y - 4.0 }),
+    marker(side, "key", Point { x: x + 4.0, y: y - 4.0 }),
     text("", x + 40.0, y, words),
   ]
 }

@@ -343,7 +343,7 @@ test "a line is drawn as fitted down to the axis, then along it, with no mark th
   study = random_study(:submeter, seed)
   (chart, frame) = (svg(study), Frame(study))
   for side in Side.all {
-    signature = side.signature(study)
+    signature = study.signature(side)
     line = signature.fit.line
     path = points_of(elements(chart, "fit {side.name}")[1])
     for temperature in temperature_span(signature.period.days).steps() {

@@ -73,6 +73,5 @@ fn period_rows(side: Side, signature: Signature, shared: Set<Temperature>) -> Te
 pub fn csv(study: Study) -> Text {
   shared = Set.of(study.comparison.weather)
   "date,period,status,{study.scale.column},kwh,line_kwh,filled_hours,shared,odd\n"
-    + period_rows(:before, study.before, shared)
-    + period_rows(:after, study.after, shared)
+    + Side.all.map(side => period_rows(side, study.signature(side), shared)).join("")
 }

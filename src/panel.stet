@@ -3,6 +3,7 @@ import markup
 import ./days { mean_kwh }
 import ./drawing { Point, rectangle, ring, text }
 import ./odd { odd_days }
+import ./periods { Side }
 import ./report { change_text, tenths }
 import ./study { Study }
 
@@ -13,10 +14,10 @@ const section_height = 142.0
 // `full` is the energy of the longest bar in the panel, so that all of them share a scale.
 fn bars(corner: Point, before: F64, after: F64, full: F64) -> List<Html> {
   var parts = List<Html>(), y = corner.y + 34.0
-  for (class, name, kwh) in [("before", "Before", before), ("after", "After", after)] {
+  for (side, kwh) in [(Side.before, before), (Side.after, after)] {
     length = if kwh > 0.0 { longest_bar * kwh / full } else { 0.0 }
-    parts.push(text("", corner.x, y + 14.0, name))
-    parts.push(rectangle("key {class}", corner.x + label_width, y, length, 19.0))
+    parts.push(text("", corner.x, y + 14.0, side.title))
+    parts.push(rectangle("key {side.name}", corner.x + label_width, y, length, 19.0))
     parts.push(text("", corner.x + label_width + length + 6.0, y + 14.0, tenths(kwh)))
     y += 24.0
   }
@@ -34,7 +35,7 @@ fn swatch(class: Str, x: F64, y: F64, words: Str) -> List<Html> {
 }
 
 fn odd_key(study: Study, x: F64, y: F64) -> List<Html> {
-  if odd_days(study.before).is_empty() and odd_days(study.after).is_empty() { return [] }
+  if Side.all.all(side => odd_days(study.signature(side)).is_empty()) { return [] }
   [
     ring("sample", Point { x: x + 10.0, y: y - 4.5 }),
     text("quiet", x + 28.0, y, "Odd day, far from its line"),

@@ -86,7 +86,12 @@ fn extent(hours: [Reading]) -> Run? {
   Run { first: first.date, last: last.date }
 }
 
-pub type Side = before | after
+// The two sides of the change. `name` is what the table and the chart's style sheet call each.
+pub table Side | title: Str {
+  before       | "Before"
+  after        | "After"
+}
+
 pub data EmptyPeriod { side: Side, skipped_days: Int }
 
 fn Side.has(self, date: time.Date, change: time.Date) -> Bool {

@@ -4,6 +4,7 @@ import ./days { mean_kwh, temperature_span }
 import ./fit { Signature }
 import ./line { Bend, Line, Ramp }
 import ./odd { odd_days }
+import ./periods { Side }
 import ./savings { Estimate, Total }
 import ./study { Study, unseen_bends }
 import ./units { Scale }
@@ -68,35 +69,48 @@ fn zero_note(study: Study) -> Text? {
   "Kept {day_count(before + after)} that read 0 kWh: {by_period(before, after)}."
 }
 
-fn refusal_note(name: Str, signature: Signature, study: Study) -> Text? {
-  bends = (try signature.fit.refused).bends()
+fn refusal_note(side: Side, study: Study) -> Text? {
+  bends = (try study.signature(side).fit.refused).bends()
   places = bends.map(bend => study.scale.show(bend.temperature)).join(" and ")
-  sides = if bends.size == 1 { "on each side" } else { "on each side and between" }
-  need = "{day_count(study.rules.min_days)} {sides}"
-  "{name}: a line that bends at {places} was refused, as it needs {need}."
+  around = if bends.size == 1 { "on each side" } else { "on each side and between" }
+  need = "{day_count(study.rules.min_days)} {around}"
+  "{side.title}: a line that bends at {places} was refused, as it needs {need}."
 }
 
-fn unseen_note(name: Str, bend: Bend, scale: Scale) -> Text {
-  "{name}: the bend at {scale.show(bend.temperature)} is in weather that this period never saw."
+fn unseen_note(side: Side, bend: Bend, scale: Scale) -> Text {
+  "{side.title}: the bend at {scale.show(bend.temperature)} is in weather that this period never saw."
 }
 
-fn odd_note(name: Str, signature: Signature) -> Text? {
+fn unseen_notes(study: Study) -> List<Text> {
+  claim every side in Side.all {
+    every bend in unseen_bends(study.signature(side), study.scale) {
+      result.has(unseen_note(side, bend, study.scale))
+    }
+  }
+
+  Side.all.flat_map(side => {
+    unseen_bends(study.signature(side), study.scale)
+      .map(bend => unseen_note(side, bend, study.scale))
+  })
+}
+
+fn odd_note(side: Side, signature: Signature) -> Text? {
   odd = odd_days(signature).map(day => day.date)
   if odd.is_empty() { return none }
 
   listed = longest(runs_of(odd), most_odd_runs)
   unlisted = odd.size - listed.sum(run => run.length())
   rest = if unlisted == 0 { "" } else { ", and {unlisted.with_noun("more day")}" }
-  "{name}: kept {odd.size.with_noun("odd day")}, far from the line: {run_list(listed)}{rest}."
+  "{side.title}: kept {odd.size.with_noun("odd day")}, far from the line: {run_list(listed)}{rest}."
 }
 
 pub fn notes(study: Study) -> List<Text> {
   claim every bend in unseen_bends(study.before, study.scale) {
-    result.has(unseen_note("Before", bend, study.scale))
+    result.has(unseen_note(:before, bend, study.scale))
   }
 
   claim every bend in unseen_bends(study.after, study.scale) {
-    result.has(unseen_note("After", bend, study.scale))
+    result.has(unseen_note(:after, bend, study.scale))
   }
 
   var lines = List<Text>()
@@ -104,12 +118,10 @@ pub fn notes(study: Study) -> List<Text> {
   lines.push(exclusion_note(study, follows_skips: not lines.is_empty()))
   if filling_note(study) is some(note) { lines.push(note) }
   if zero_note(study) is some(note) { lines.push(note) }
-  if refusal_note("Before", study.before, study) is some(note) { lines.push(note) }
-  if refusal_note("After", study.after, study) is some(note) { lines.push(note) }
   lines
-    + unseen_bends(study.before, study.scale).map(bend => unseen_note("Before", bend, study.scale))
-    + unseen_bends(study.after, study.scale).map(bend => unseen_note("After", bend, study.scale))
-    + [odd_note("Before", study.before), odd_note("After", study.after)].filter_map(note => note)
+    + Side.all.filter_map(side => refusal_note(side, study))
+    + unseen_notes(study)
+    + Side.all.filter_map(side => odd_note(side, study.signature(side)))
 }
 
 fn slope_text(ramp: Ramp, direction: Str, scale: Scale) -> Text {
@@ -129,12 +141,12 @@ fn section(heading: Str, facts: [Text]) -> Text {
   heading + facts.map(fact => "\n  {fact}").join("")
 }
 
-fn period_section(name: Str, signature: Signature, scale: Scale) -> Text {
+fn period_section(side: Side, signature: Signature, scale: Scale) -> Text {
   (period, line) = (signature.period, signature.fit.line)
   seen = "{day_count(period.days.size)} at {temperature_span(period.days).show(scale)}"
   error = (line.squared_error(period.days) / F64(period.days.size)).sqrt()
   facts = line_facts(line, scale) + ["a typical day is {tenths(error)} kWh off the line"]
-  section("{name}: {period.dates.first} to {period.dates.last}, {seen}", facts)
+  section("{side.title}: {period.dates.first} to {period.dates.last}, {seen}", facts)
 }
 
 // Describes a change in kWh a day, as in "3.2 kWh a day less (10.4%)".
@@ -203,11 +215,7 @@ fn comparison_section(study: Study) -> Text {
 }
 
 pub fn text(study: Study) -> Text {
-  paragraphs = [
-    comparison_section(study),
-    period_section("Before", study.before, study.scale),
-    period_section("After", study.after, study.scale),
-    notes(study).join("\n"),
-  ]
+  sections = Side.all.map(side => period_section(side, study.signature(side), study.scale))
+  paragraphs = [comparison_section(study)] + sections + [notes(study).join("\n")]
   paragraphs.join("\n\n") + "\n"
 }

@@ -167,7 +167,7 @@ fn odd_note_of(pattern: Str) -> Text? {
     }
   }
 
-  odd_note("Before", homes.signature_of(used))
+  odd_note(:before, homes.signature_of(used))
 }
 
 test "a note lists the five longest runs of odd days, and counts the rest" {

@@ -5,7 +5,7 @@ import ./days { MissingHours }
 import ./fit { MinDays, Signature, is_supported }
 import ./line { Bend }
 import ./overlap { days_seen_by, has_seen, saw, seen_by }
-import ./periods { EmptyPeriod }
+import ./periods { EmptyPeriod, Side }
 import ./readings { Readings }
 import ./savings { Comparison }
 import ./skipping { unskipped }
@@ -157,6 +157,13 @@ pub fn Study.new(readings: Readings, rules: Rules) -> Study {
   after = Signature(later, rules.min_days)
   comparison = savings.compare(before, after, readings.scale.reach, rules.min_days)
   Study { scale: readings.scale, rules, before, after, comparison }
+}
+
+pub fn Study.signature(self, side: Side) -> read Signature {
+  match side {
+    :before => @before
+    :after => @after
+  }
 }
 
 // Returns the labeled bends that are in weather which their own period didn't see, from the
