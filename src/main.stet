@@ -36,6 +36,11 @@ Options is cli.Cli {
 // Each case holds the message for the user.
 type Failure = bad_data(Text) | bad_option(Text) | read_failed(Text) | write_failed(Text)
 
+table Output | noun: Str | option: Str {
+  svg        | "chart"   | "--svg"
+  days       | "table"   | "--days"
+}
+
 fn read_hours(file: cli.File) -> readings.Readings {
   bytes = io.reader(file.path()).read_all() catch e { fail Failure.read_failed("{e}") }
   text = bytes.utf8() else fail Failure.bad_data("the input isn't UTF-8")
@@ -85,30 +90,35 @@ fn is_one_file(first: Path, second: Path) -> Bool {
   io.is_within(one, other) and io.is_within(other, one)
 }
 
+// The input was just read, so it exists, and `io.is_same_file` is enough to recognize it.
+fn check_not_input(output: Output, file: Path, input: Path) {
+  is_input = io.is_same_file(input, file) catch e { fail unsaved(output, e) }
+  if is_input {
+    fail Failure.bad_option("{output.option} names the input file")
+  }
+}
+
+// Neither output has to exist yet, and `io.is_same_file` would then take them for two files.
+fn check_not_chart(table_file: Path, chart_file: Path) {
+  is_chart = is_one_file(chart_file, table_file) catch e { fail unsaved(:days, e) }
+  if is_chart { fail Failure.bad_option("--days names the chart's file") }
+}
+
 fn check_outputs(options: Options) {
   input = options.file.path()
-  if options.svg is some(file) {
-    is_input = io.is_same_file(input, file.path()) catch e { fail unsaved("chart", e) }
-    if is_input { fail Failure.bad_option("--svg names the input file") }
-  }
-
-  table_file = (options.days else return).path()
-  {
-    if io.is_same_file(input, table_file) { fail Failure.bad_option("--days names the input file") }
-    if options.svg is some(file) and is_one_file(file.path(), table_file) {
-      fail Failure.bad_option("--days names the chart's file")
-    }
-  } catch io.Error(e) {
-    fail unsaved("table", e)
+  if options.svg is some(file) { check_not_input(:svg, file.path(), input) }
+  if options.days is some(file) { check_not_input(:days, file.path(), input) }
+  if options.svg is some(chart_file) and options.days is some(table_file) {
+    check_not_chart(table_file.path(), chart_file.path())
   }
 }
 
-fn unsaved(name: Str, error: io.Error) -> Failure {
-  :write_failed("the {name} wasn't saved: {error}")
+fn unsaved(output: Output, error: io.Error) -> Failure {
+  :write_failed("the {output.noun} wasn't saved: {error}")
 }
 
-fn save(name: Str, file: Path, contents: Str) {
-  io.save_or_print(file, add => add(contents)) catch e { fail unsaved(name, e) }
+fn save(output: Output, file: Path, contents: Str) {
+  io.save_or_print(file, add => add(contents)) catch e { fail unsaved(output, e) }
 }
 
 fn run(options: Options) {
@@ -123,8 +133,8 @@ fn run(options: Options) {
 
   findings = read_study(options)
   check_outputs(options)
-  if options.svg is some(file) { save("chart", file.path(), chart.svg(findings)) }
-  if options.days is some(file) { save("table", file.path(), day_table.csv(findings)) }
+  if options.svg is some(file) { save(:svg, file.path(), chart.svg(findings)) }
+  if options.days is some(file) { save(:days, file.path(), day_table.csv(findings)) }
 
   io.with_stdout(add => add(report.text(findings))) catch e {
     fail Failure.write_failed("the report is incomplete: {e}")
