@@ -113,6 +113,7 @@ fn whole_file(hours: [Reading], max_missing: MissingHours, skips: [Run]) -> Peri
 
   claim if succeeds { result.holds_its_days() and result.obeys(skips) }
   claim if succeeds { is_extent(result.dates.first, result.dates.last, hours) }
+  claim if not hours.is_empty() { never fails EmptyPeriod }
 
   file = extent(hours) else fail EmptyPeriod { side: :before, skipped_days: 0 }
   refuse_strays(file, skips)
@@ -129,14 +130,15 @@ fn whole_file(hours: [Reading], max_missing: MissingHours, skips: [Run]) -> Peri
 fn eve_of(change: time.Date) -> time.Date {
   claim time.days_between(result, change) == 1
 
-  proof time.date_round_trip_from_day(change.day_number() - 1)
   change.plus_days(-1) else panic("there's a day before the change")
 }
 
-// Returns the part of the period that's on one side of the change, which needs a used day.
+// Returns the period that runs from one end of this one to the change, which needs a used day.
 fn Period.cut(self, side: Side, change: time.Date) -> Period {
   proved require @holds_its_days()
   claim succeeds == any day in @days { side.has(day.date, change) }
+  claim if side is :before { never fails EmptyPeriod { side: :after, .. } }
+  claim if side is :after { never fails EmptyPeriod { side: :before, .. } }
   claim if succeeds and side is :before {
     identical(result.days, @days.filter(day => day.date < change))
       and result.dates.first == @dates.first
@@ -150,6 +152,11 @@ fn Period.cut(self, side: Side, change: time.Date) -> Period {
   }
 
   claim if succeeds { result.holds_its_days() }
+  claim if succeeds {
+    every date: time.Date {
+      result.skipped.has(date) == (@skipped.has(date) and result.dates.has(date))
+    }
+  }
 
   days = @days.filter(day => side.has(day.date, change))
   skipped = @skipped.filter(date => side.has(date, change))

@@ -19,7 +19,6 @@ proof fn order_is_ignored(days: [Day], reordered: [Day], hours: [Reading], max_m
   claim are_complete_days(reordered, hours, max_missing)
 }
 
-// Each day goes to exactly one side.
 proof fn halves_are_complete(days: [Day], hours: [Reading], change: time.Date, max_missing: Int) {
   require are_complete_days(days, hours, max_missing)
   claim are_complete_days(
@@ -28,6 +27,7 @@ proof fn halves_are_complete(days: [Day], hours: [Reading], change: time.Date, m
     max_missing,
   )
 
+  // Each day goes to exactly one side.
   permutation_partition(days, day => day.date < change, day => day.date >= change)
   order_is_ignored(
     days,
@@ -41,10 +41,4 @@ proof fn leaves_unskipped_rows(hours: [Reading], skipped: [time.Date], skips: [R
   require every reading in hours { skipped.has(reading.date) == is_skipped(reading.date, skips) }
   claim identical(hours.filter(reading => not skipped.has(reading.date)), unskipped(hours, skips))
   claim if skips.is_empty() { identical(hours, unskipped(hours, skips)) }
-
-  filter_same(
-    hours,
-    reading => not skipped.has(reading.date),
-    reading => not is_skipped(reading.date, skips),
-  )
 }
