@@ -301,6 +301,15 @@ test "milder weather saves nothing, however far away the day that's set aside is
   expect estimate_of(after, before)?.is_clear() == false
 }
 
+test "an interval that's widened for a far day ends exactly at zero" {
+  (home, mild) = (Home { heating: 3.0 }, spread(15.0, 28.0, 66))
+  cool = home.exact_days(spread(14.1, 14.7, 12) + mild)
+  far = home.exact_days(mild + [5.0])
+  (before, after) = each((cool, far), (far, cool))
+  estimate = estimate_of(before, after) else panic("the periods overlap")
+  expect estimate.margin == estimate.saving().abs() and estimate.margin > 0.05
+}
+
 test "a far day that's set aside doesn't widen a saving that the other days show" {
   mild = spread(15.0, 28.0, 66)
   before = Home { heating: 3.0 }.exact_days(spread(14.1, 14.7, 12) + mild)
