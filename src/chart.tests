@@ -157,15 +157,19 @@ fn pixel_by_labels(labels: [Str], coordinate: Str, value: F64) -> F64 {
   attribute(first, coordinate) * (1.0 - share) + attribute(last, coordinate) * share
 }
 
-fn expect_drawn_at(chart: Str, points: [Point], values: [(Temperature, F64)]) {
+fn expect_drawn_at_degrees(chart: Str, points: [Point], values: [(F64, F64)]) {
   (x_labels, y_labels) = (elements(chart, "quiet middle"), elements(chart, "quiet end"))
   expect points.size == values.size
 
   // Every pixel is rounded to a tenth, and an energy's label sits 4 pixels below its grid line.
-  for index, (temperature, kwh) in values {
-    expect is_near(points[index].x, pixel_by_labels(x_labels, "x", as_float(temperature)), 0.2)
+  for index, (degrees, kwh) in values {
+    expect is_near(points[index].x, pixel_by_labels(x_labels, "x", degrees), 0.2)
     expect is_near(points[index].y, pixel_by_labels(y_labels, "y", kwh) - 4.0, 0.2)
   }
+}
+
+fn expect_drawn_at(chart: Str, points: [Point], values: [(Temperature, F64)]) {
+  expect_drawn_at_degrees(chart, points, values.map(((at, kwh)) => (as_float(at), kwh)))
 }
 
 // A submeter is on the heating, the cooling or both, so it reads nothing on a mild day.
@@ -193,26 +197,51 @@ fn random_study(meter: Meter, seed: u32) -> Study {
   study_of(before, after, if rng.below(2) == 0 { :celsius } else { :fahrenheit }, 3 + rng.below(10))
 }
 
-test "each day, bend and line is where the axes' labels put it" (seed: u32) {
-  study = random_study(:whole_home, seed)
+// The line is straight between its corners, but turns along the axis wherever it crosses zero.
+fn expected_path(line: Line, corners: [Temperature]) -> List<(F64, F64)> {
+  var path = List<(F64, F64)>()
+  for index, corner in corners {
+    previous = corners[max(index - 1, 0)]
+    (from, to) = (line.fitted_at(previous), line.fitted_at(corner))
+    if from * to < 0.0 {
+      path.push(((as_float(previous) * to - as_float(corner) * from) / (to - from), 0.0))
+    }
+
+    path.push((as_float(corner), line.kwh_at(corner)))
+  }
+
+  path
+}
+
+fn expect_drawn_by_labels(study: Study) {
   chart = svg(study)
   for (name, signature) in [("before", study.before), ("after", study.after)] {
     (line, days) = (signature.fit.line, signature.period.days)
     markers = elements(chart, "day {name}").map(center_of)
     expect_drawn_at(chart, markers, days.map(day => (day.temperature, day.kwh)))
 
+    bends = line.bends().map(bend => bend.temperature)
+    marks = elements(chart, "bend {name}").map(center_of)
+    expect_drawn_at(chart, marks, bends.map(at => (at, line.kwh_at(at))))
+
     span = temperature_span(days)
-    corners = ([span.low] + line.bends().map(bend => bend.temperature) + [span.high]).map(
-      temperature => (temperature, line.kwh_at(temperature))
-    )
-    expect_drawn_at(
-      chart,
-      elements(chart, "bend {name}").map(center_of),
-      corners[1..corners.size - 1],
-    )
     [_, fitted] = elements(chart, "fit {name}") else panic("there's a legend, and then the line")
-    expect_drawn_at(chart, points_of(fitted), corners)
+    expect_drawn_at_degrees(
+      chart,
+      points_of(fitted),
+      expected_path(line, [span.low] + bends + [span.high]),
+    )
   }
+}
+
+test "each day, bend and line is where the axes' labels put it" (seed: u32) {
+  expect_drawn_by_labels(random_study(:whole_home, seed))
+}
+
+test "a sloped line that runs on through days set aside turns where it reaches zero" {
+  study = random_study(:whole_home, 21509)
+  expect study.after.fit.line.fitted_at(temperature_span(study.after.period.days).high) < 0.0
+  expect_drawn_by_labels(study)
 }
 
 test "the chart says what the printed report does" (seed: u32) {
